@@ -1,0 +1,71 @@
+// A rectangle of colored cells, and the eight ways to rotate and mirror it.
+
+// The cells go row by row. Each holds the character that stands for its color.
+pub data Board { width: Size, height: Size, cells: List<u8> }
+  where width > 0 and height > 0 and cells.size == width * height
+
+// Any rotation or reflection is some of these three moves. The flips come first.
+pub table Turn        | flips_rows: Bool | flips_columns: Bool | transposes: Bool {
+  unchanged           | false            | false               | false
+  mirror_left_right   | false            | true                | false
+  mirror_top_bottom   | true             | false               | false
+  half_turn           | true             | true                | false
+  mirror_diagonal     | false            | false               | true
+  quarter_left        | false            | true                | true
+  quarter_right       | true             | false               | true
+  mirror_antidiagonal | true             | true                | true
+}
+
+// Returns the index that a cell had on a board of this size, given its index after the turn.
+fn Turn.source(self, width: Size, height: Size, index: Int) -> Int {
+  require width > 0, height > 0, 0 <= index < width * height
+  claim 0 <= result < width * height
+
+  row = if @transposes { index % height } else { index / width }
+  column = if @transposes { index / height } else { index % width }
+  source_row = if @flips_rows { height - 1 - row } else { row }
+  source_column = if @flips_columns { width - 1 - column } else { column }
+  source_row * width + source_column
+}
+
+pub fn Board.turned(self, turn: Turn) -> Board {
+  claim never panics
+  claim result.width == if turn.transposes { @height } else { @width }
+  claim result.height == if turn.transposes { @width } else { @height }
+  claim result.cells.size == @cells.size
+  claim every index in 0..@cells.size {
+    result.cells[index] == @cells[turn.source(@width, @height, index)]
+  }
+
+  cells = List.filled_by(@cells.size, index => @cells[turn.source(@width, @height, index)])
+  (width, height) = if turn.transposes { (@height, @width) } else { (@width, @height) }
+  Board { width, height, cells }
+}
+
+pub fn Board.rows(self) -> List<Text> { @cells.chunks(@width).map(row => row.utf8_lossy()) }
+
+pub type BadBoard = no_rows | uneven_row(Int) | bad_color(Int)
+
+BadBoard is Shown {
+  fn text(self) -> LogLine {
+    match self {
+      :no_rows => "the board has no cells"
+      :uneven_row(row) => "row {row} isn't as long as row 1"
+      :bad_color(row) => "row {row} has a cell that isn't an ASCII letter, digit or symbol"
+    }
+  }
+}
+
+pub fn Board.from_rows(rows: [Text]) -> Board {
+  width = rows.first()?.size else 0
+  if width == 0 { fail BadBoard.no_rows }
+
+  var cells = List<u8>()
+  for index, row in rows {
+    if not row.bytes.all(cell => cell is '!'..='~') { fail BadBoard.bad_color(index + 1) }
+    if row.size != width { fail BadBoard.uneven_row(index + 1) }
+    cells.extend(row)
+  }
+
+  Board { width, height: rows.size, cells }
+}
