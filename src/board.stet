@@ -17,8 +17,9 @@ pub table Turn        | flips_rows: Bool | flips_columns: Bool | transposes: Boo
 }
 
 // Returns the index that a cell had on a board of this size, given its index after the turn.
-fn Turn.source(self, width: Size, height: Size, index: Int) -> Int {
-  require width > 0, height > 0, 0 <= index < width * height
+pub fn Turn.source(self, width: Size, height: Size, index: Int) -> Int {
+  require width > 0, height > 0, 0 <= index < width * height <= Int.max_value()
+  claim never panics
   claim 0 <= result < width * height
 
   row = if @transposes { index % height } else { index / width }

@@ -1,0 +1,50 @@
+// A slow and obvious comparison of boards, from the spec's words. It calls none of the code's.
+import ./board { Board }
+
+type Grid = List<List<u8>>
+
+fn rotated(grid: Grid) -> Grid {
+  List.filled_by(grid[0].size, column => grid.reversed().map(row => row[column]))
+}
+
+// Every way to swap the four colors of a Sketch.
+fn palettes() -> List<List<u8>> {
+  colors = "abcd".bytes
+  var all = List<List<u8>>()
+  for a in colors {
+    for b in colors {
+      for c in colors {
+        for d in colors {
+          if Set.of([a, b, c, d]).size == 4 { all.push([a, b, c, d]) }
+        }
+      }
+    }
+  }
+
+  all
+}
+
+const all_palettes: List<List<u8>> = palettes()
+
+// Returns the fewest cells that differ under any rotation, reflection and swap of the colors a to
+// d, or none if the boards never have the same shape.
+pub fn distance(a: Board, b: Board) -> Int? {
+  var grid: Grid = a.cells.chunks(a.width).map(row => copy row)
+  var counts = List<Int>()
+  for _ in 0..4 {
+    grid = rotated(grid)
+    if grid.size != b.height or grid[0].size != b.width { continue }
+    for cells in [grid.flat_map(row => row), grid.flat_map(row => row.reversed())] {
+      for palette in all_palettes {
+        var count = 0
+        for at, color in cells {
+          if palette[color - 'a'] != b.cells[at] { count += 1 }
+        }
+
+        counts.push(count)
+      }
+    }
+  }
+
+  counts.min()
+}
