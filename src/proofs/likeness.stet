@@ -1,0 +1,61 @@
+// Why the search misses no way to match two boards: every way ignores a cell of each conflict.
+part of likeness
+
+// Names the cells that `can_match` says exist.
+proof fn witness(a: [u8], b: [u8], ignored: [Int], spare: Int, more: Cells) {
+  require more.indexes.size <= spare, match_except(a, b, ignored + more.indexes)
+  claim can_match(a, b, ignored, spare)
+}
+
+proof fn matched(a: [u8], b: [u8], ignored: [Int], spare: Int) {
+  require spare >= 0, match_except(a, b, ignored)
+  claim can_match(a, b, ignored, spare)
+
+  witness(a, b, ignored, spare, Cells { indexes: [] })
+}
+
+proof fn spend(a: [u8], b: [u8], ignored: [Int], spare: Int, more: Cells, cell: Int) {
+  require more.indexes.size <= spare, match_except(a, b, ignored + more.indexes)
+  claim if more.indexes.has(cell) { spare > 0 and can_match(a, b, ignored + [cell], spare - 1) }
+
+  if more.indexes.find(cell) is some(at) {
+    rest = more.indexes.without(at)
+    prove every i in 0..a.size {
+      if (ignored + more.indexes).has(i) { (ignored + [cell] + rest).has(i) }
+    }
+
+    witness(a, b, ignored + [cell], spare - 1, Cells { indexes: rest })
+  }
+}
+
+proof fn refund(a: [u8], b: [u8], ignored: [Int], spare: Int, cell: Int) {
+  claim if can_match(a, b, ignored + [cell], spare - 1) { can_match(a, b, ignored, spare) }
+  prove every more: Cells {
+    if more.indexes.size <= spare - 1 and match_except(a, b, ignored + [cell] + more.indexes) {
+      can_match(a, b, ignored, spare)
+    }
+  } by {
+    witness(a, b, ignored, spare, Cells { indexes: [cell] + more.indexes })
+  }
+}
+
+proof fn conflict_costs_a_cell(a: [u8], b: [u8], ignored: [Int], spare: Int, i: Int, j: Int) {
+  require a.size == b.size, 0 <= i < j < a.size, not ignored.has(i), not ignored.has(j)
+  require (a[i] == a[j]) != (b[i] == b[j])
+  claim can_match(a, b, ignored, spare)
+    == (spare > 0
+      and (can_match(a, b, ignored + [i], spare - 1) or can_match(a, b, ignored + [j], spare - 1)))
+
+  refund(a, b, ignored, spare, i)
+  refund(a, b, ignored, spare, j)
+  prove every more: Cells {
+    if more.indexes.size <= spare and match_except(a, b, ignored + more.indexes) {
+      spare > 0
+        and (can_match(a, b, ignored + [i], spare - 1) or can_match(a, b, ignored + [j], spare - 1))
+    }
+  } by {
+    prove more.indexes.has(i) or more.indexes.has(j)
+    spend(a, b, ignored, spare, more, i)
+    spend(a, b, ignored, spare, more, j)
+  }
+}
