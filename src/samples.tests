@@ -1,5 +1,6 @@
 // Boards for the tests of every module.
 import ./board { Board }
+import ./puzzle { Difficulty, Puzzle }
 
 // Reads rows that have slashes between them, as in "ab/cd".
 pub fn board(picture: Str) -> Board {
@@ -18,4 +19,8 @@ pub fn Sketch.board(self) -> Board {
     height: @height,
     cells: List.filled_by(@width * @height, i => u8(@colors[i])),
   }
+}
+
+pub fn puzzle(name: Str, difficulty: Difficulty, picture: Str) -> Puzzle {
+  Puzzle { name, difficulty, board: board(picture) }
 }

@@ -1,0 +1,98 @@
+// The puzzles that have a date, and the rules on which board may join them.
+import time
+import ./board { Board }
+import ./likeness { FewCells, Probe, is_near }
+import ./puzzle { Puzzle }
+import ./standard_form as forms { Form, is_repeat, standard_form }
+
+pub type Day = time.DayNumber
+pub type Entries = Map<Day, Puzzle>
+
+// Up to ten years. Each day of it is looked up for each candidate.
+pub type GapDays = Int where 1 <= it <= 3660
+
+// Boards that differ in at most `near_cells` cells are at least `gap_days` days apart.
+pub data Spacing { near_cells: FewCells, gap_days: GapDays }
+
+// This board on this day would break a rule, given that one on that day.
+pub spec fn clashes(
+  day: Int,
+  board: Board,
+  other_day: Int,
+  other: Board,
+  spacing: Spacing,
+) -> Bool {
+  is_repeat(board, other)
+    or ((day - other_day).abs() < spacing.gap_days and is_near(board, other, spacing.near_cells))
+}
+
+pub spec fn is_blocked(entries: Entries, day: Int, board: Board, spacing: Spacing) -> Bool {
+  any other_day, other in entries { clashes(day, board, other_day, other.board, spacing) }
+}
+
+// A calendar that was imported may already have repeats, so nothing here rules them out. It's new
+// entries that are tested.
+pub type Calendar { pub readonly entries: Entries = Map(), days_by_form: Map<Form, Day> = Map() }
+  claim every _, puzzle in @entries { @days_by_form.has(standard_form(puzzle.board)) }
+  claim every form, day in @days_by_form {
+    @entries.get(day) is some(puzzle) and standard_form(puzzle.board) == form
+  }
+
+pub fn Calendar.new() -> Calendar { Calendar {} }
+
+// This is the only way to change a calendar.
+pub fn Calendar.add(edit self, day: Day, take puzzle: Puzzle) {
+  require not @entries.has(day)
+  claim @entries.get(day) == old puzzle
+  claim every other: Day {
+    other == day or @entries.get(other) == (old @entries).get(other)
+  }
+
+  @days_by_form[standard_form(puzzle.board)] = day
+  @entries[day] = puzzle
+}
+
+// Returns a day that has this board, in any turn and any colors.
+pub fn Calendar.day_of(self, board: Board) -> Day? {
+  claim if result is some(day) {
+    @entries.get(day) is some(puzzle) and is_repeat(board, puzzle.board)
+  } else {
+    every _, puzzle in @entries { not is_repeat(board, puzzle.board) }
+  }
+
+  prove every _, puzzle in @entries {
+    (standard_form(board) == standard_form(puzzle.board)) == is_repeat(board, puzzle.board)
+  } by {
+    forms.same_form_means_repeat(board, puzzle.board)
+  }
+
+  @days_by_form.get(standard_form(board))
+}
+
+// Returns the latest day that's too close to `day`, on either side, and has a board near this one.
+pub fn Calendar.near_day(self, day: Day, board: Board, spacing: Spacing) -> Day? {
+  claim if result is some(found) {
+    (day - found).abs() < spacing.gap_days
+      and @entries.get(found) is some(puzzle)
+      and is_near(board, puzzle.board, spacing.near_cells)
+  } else {
+    every other_day, puzzle in @entries {
+      (day - other_day).abs() >= spacing.gap_days
+        or not is_near(board, puzzle.board, spacing.near_cells)
+    }
+  }
+
+  probe = Probe.new(board)
+  for number in reverse day - spacing.gap_days + 1..day + spacing.gap_days {
+    invariant every other_day, puzzle in @entries {
+      not (number <= other_day < day + spacing.gap_days)
+        or not is_near(board, puzzle.board, spacing.near_cells)
+    }
+
+    other_day = Day.of(number) else continue
+    other = @entries.get(other_day) else continue
+    if probe.is_near(other.board, spacing.near_cells) { return other_day }
+  }
+
+  none
+}

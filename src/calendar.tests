@@ -1,0 +1,28 @@
+import ./samples { board, puzzle }
+
+const spacing = Spacing { near_cells: 1, gap_days: 90 }
+
+fn calendar_with_day(day: Day) -> Calendar {
+  var calendar = Calendar.new()
+  calendar.add(day, puzzle("first.txt", "easy", "aabb/ccaa/bbcc"))
+  calendar
+}
+
+test "a published board is found in any disguise" {
+  calendar = calendar_with_day(1000)
+  expect calendar.day_of(board("yzx/yzx/zxy/zxy")) == 1000
+  expect calendar.day_of(board("babb/ccaa/bbcc")) is none
+}
+
+test "a near board is kept the whole gap away, before and after" {
+  calendar = calendar_with_day(1000)
+  near = board("babb/ccaa/bbcc")
+  expect calendar.near_day(each(911, 999, 1001, 1089), near, spacing) == 1000
+  expect calendar.near_day(each(910, 1090), near, spacing) is none
+  expect calendar.near_day(1001, board("babb/ccaa/bbca"), spacing) is none
+}
+
+test "the gap may reach past the last date" {
+  calendar = calendar_with_day(2_932_896)
+  expect calendar.near_day(2_932_895, board("babb/ccaa/bbcc"), spacing) == 2_932_896
+}
