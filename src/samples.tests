@@ -1,5 +1,8 @@
-// Boards for the tests of every module.
+// Boards, calendars and rules for the tests of every module.
 import ./board { Board }
+import ./calendar { Calendar, GapDays, Spacing }
+import ./likeness { FewCells }
+import ./planner { Rules }
 import ./puzzle { Difficulty, Puzzle }
 
 // Reads rows that have slashes between them, as in "ab/cd".
@@ -23,4 +26,49 @@ pub fn Sketch.board(self) -> Board {
 
 pub fn puzzle(name: Str, difficulty: Difficulty, picture: Str) -> Puzzle {
   Puzzle { name, difficulty, board: board(picture) }
+}
+
+// 2027-01-04, as a number of days since 1970.
+pub const monday = 20_822
+
+pub fn rules(pattern: Str, near_cells: FewCells, gap_days: GapDays) -> Rules {
+  Rules {
+    pattern: pattern.words().map(word => Difficulty(copy word)),
+    spacing: Spacing { near_cells, gap_days },
+  }
+}
+
+pub type Level = easy | hard
+pub type Offset = Int where -3 <= it <= 16
+pub type Cells = Int where 0 <= it <= 2
+pub type Gap = Int where 1 <= it <= 9
+
+// A generated calendar, pool and rules, around `monday`. The calendar may break the rules already.
+pub data Case {
+  published: List<(Offset, Sketch)>,
+  candidates: List<(Level, Sketch)>,
+  week: [Level; 7],
+  near_cells: Cells,
+  gap_days: Gap,
+} where published.size <= 5 and candidates.size <= 16
+
+pub fn Case.calendar(self) -> Calendar {
+  var calendar = Calendar.new()
+  for (offset, sketch) in @published {
+    if calendar.entries.has(monday + offset) { continue }
+    calendar.add(monday + offset, Puzzle { name: "old", difficulty: "easy", board: sketch.board() })
+  }
+
+  calendar
+}
+
+pub fn Case.pool(self) -> List<Puzzle> {
+  List.filled_by(@candidates.size, at => {
+    (level, sketch) = @candidates[at]
+    Puzzle { name: "{at}.txt", difficulty: level.name, board: sketch.board() }
+  })
+}
+
+pub fn Case.rules(self) -> Rules {
+  rules(@week.map(level => level.name).join(" "), @near_cells, @gap_days)
 }
