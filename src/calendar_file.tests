@@ -1,0 +1,43 @@
+import ./samples { Case, monday, puzzle }
+
+const entry = `{"date":"2027-01-04","difficulty":"easy","puzzle":"a.txt","rows":["ab","\"\\"]}`
+
+fn file_of(entries: Str) -> Text { "\{\"entries\":[{entries}]}" }
+
+fn problem(contents: Str) -> Text {
+  _ = decode(contents) catch e { return e.reason }
+  "none"
+}
+
+test "an entry has its date, difficulty, name and rows" {
+  var calendar = Calendar.new()
+  calendar.add(monday, puzzle("a.txt", "easy", `ab/"\`))
+  expect decode(file_of(entry)).entries == calendar.entries
+  expect encode(calendar).filter(c => not c.is_space()) == file_of(entry).bytes
+}
+
+test "a calendar reads back, in order of date" (case: Case) {
+  read_back = decode(encode(case.calendar()))
+  expect read_back.entries == case.calendar().entries
+  expect read_back.entries.keys().is_sorted()
+}
+
+test "a calendar that already has a repeat can be read" {
+  expect decode(file_of("{entry},{entry.replace("01-04", "01-05")}")).entries.size == 2
+}
+
+test "a damaged calendar is refused" {
+  expect problem(file_of("{entry},{entry}")) == "2027-01-04 has two entries"
+  expect problem(file_of(entry.replace("ab", "abc"))) == "2027-01-04: row 2 isn't as long as row 1"
+  expect decode(each("", "\{}", "[]")) fails Damaged { .. }
+  expect decode(file_of(entry.replace("01-04", "02-30"))) fails Damaged { .. }
+}
+
+test "a field that a save would drop is refused" {
+  expect decode(file_of(entry.replace(`"rows"`, `"note":1,"rows"`))) fails Damaged { .. }
+}
+
+test "a calendar that's cut short is refused" {
+  whole = file_of(entry)
+  expect decode(whole[..each(0..whole.size)]) fails Damaged { .. }
+}
