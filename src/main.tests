@@ -1,5 +1,9 @@
 // These tests run the real main on a simulated machine.
-import server/scenarios { CommandResult, check_all_or_nothing, read_file, run_command, write_file }
+import time
+import server/scenarios {
+  CommandResult, check_all_or_nothing, check_concurrent, day, move_clock, read_file, run_command,
+  start_command, write_file,
+}
 
 fn with_tool(scene: fn()) { scenarios.run(main, autostart: false, scene) }
 
@@ -16,4 +20,160 @@ test "init makes an empty calendar, and never replaces a file" with scenarios {
 
 test "whatever fails, init makes a whole calendar or none" with scenarios {
   with_tool(() => check_all_or_nothing("init cal"))
+}
+
+// Starts at noon UTC on Sunday 2027-01-03, with an empty calendar and four unlike puzzles.
+fn with_pool(scene: fn()) {
+  with_tool(() => {
+    noon = time.parse("2027-01-03T12:00:00Z") else panic("that's a time")
+    move_clock(noon - Clock.now())
+    add_puzzle("ant", "easy", "aabb/ccaa/bbcc")
+    add_puzzle("bee", "easy", "ab/ba")
+    add_puzzle("cat", "medium", "abc/abc")
+    add_puzzle("dog", "hard", "abcde")
+    expect run_command("init cal") == CommandResult {}
+    scene()
+  })
+}
+
+fn add_puzzle(name: Str, difficulty: Str, picture: Str) {
+  write_file("pool/{name}.txt", "difficulty: {difficulty}\n{picture.replace("/", "\n")}\n")
+}
+
+// Lists what the calendar's file holds, as in "01-04 ant".
+fn saved() -> Text {
+  calendar = calendar_file.decode(read_file("cal") else panic("there's a calendar"))
+  calendar.entries
+    .map((number, puzzle) => {
+      "{"{time.Date.from_day_number(number)}"[5..]} {puzzle.name.trim_suffix(".txt")}"
+    })
+    .join(", ")
+}
+
+fn refusal(message: Str) -> CommandResult {
+  CommandResult { exit_code: 2, stderr: "puzzles: {message}\n" }
+}
+
+test "extend fills the dates from tomorrow, and reports one that stays empty" with scenarios {
+  with_pool(() => {
+    result = run_command("extend cal pool --days 4")
+    expect result.exit_code == 1
+    expect result.stdout.starts_with("""
+      2027-01-04 Mon  easy    ant.txt
+      2027-01-05 Tue  easy    bee.txt
+      2027-01-06 Wed  medium  cat.txt
+      2027-01-07 Thu  medium  EMPTY
+      2027-01-04 to 2027-01-07: 3 added, 1 empty
+      """)
+    expect saved() == "01-04 ant, 01-05 bee, 01-06 cat"
+  })
+}
+
+test "a run with nothing to add leaves the file as it is" with scenarios {
+  with_pool(() => {
+    expect run_command("extend cal pool --days 3").exit_code == 0
+    edited = (read_file("cal") else panic("there's a calendar")) + "\n\n"
+    write_file("cal", edited)
+    expect run_command("extend cal pool --days 3").exit_code == 0
+    expect read_file("cal") == edited
+  })
+}
+
+test "an empty date is filled by a later run, but not once it has shipped" with scenarios {
+  with_pool(() => {
+    expect run_command("extend cal pool --days 6").exit_code == 1
+    move_clock(day * 4)
+    add_puzzle("eel", "medium", "abcdef")
+    expect run_command("extend cal pool --days 2 --from 2027-01-07").exit_code == 0
+    expect saved() == "01-04 ant, 01-05 bee, 01-06 cat, 01-08 eel, 01-09 dog"
+  })
+}
+
+test "today is the local date" with scenarios {
+  with_pool(() => {
+    expect run_command("TZ=LINT-14 extend cal pool --days 1").exit_code == 0
+    expect saved() == "01-05 ant"
+  })
+}
+
+test "a published board is remembered after its file has changed" with scenarios {
+  with_pool(() => {
+    expect run_command("extend cal pool --days 1").exit_code == 0
+    add_puzzle("ant", "hard", "a")
+    add_puzzle("ape", "easy", "yzx/yzx/zxy/zxy")
+    expect run_command("extend cal pool --days 2").exit_code == 0
+    expect saved() == "01-04 ant, 01-05 bee"
+  })
+}
+
+test "the options set the pattern and the spacing" with scenarios {
+  with_pool(() => {
+    add_puzzle("ape", "easy", "babb/ccaa/bbca")
+    all_easy = "--pattern easy,easy,easy,easy,easy,easy,easy --days 7"
+    (options, expected) = each(
+      ("", "01-04 ant, 01-05 bee"),
+      ("--gap-days 5", "01-04 ant, 01-05 bee, 01-09 ape"),
+      ("--near-cells 1", "01-04 ant, 01-05 ape, 01-06 bee"),
+    )
+    expect run_command("extend cal pool {all_easy} {options}").exit_code == 1
+    expect saved() == expected
+  })
+}
+
+test "a bad puzzle file is reported, and the rest are used" with scenarios {
+  with_pool(() => {
+    add_puzzle("ant", "easy", "ab/abc")
+    result = run_command("extend cal pool --days 1")
+    expect result.exit_code == 1
+    expect result.stderr == "puzzles: skipped ant.txt: row 2 isn't as long as row 1\n"
+    expect saved() == "01-04 bee"
+  })
+}
+
+test "a run that can't go ahead changes nothing" with scenarios {
+  with_pool(() => {
+    expect run_command("extend typo pool")
+      == refusal("typo: there's no such calendar. To start one, use `puzzles init`")
+    expect read_file("typo") is none
+    expect run_command("extend cal typo") == refusal("typo: no such file or folder")
+    expect run_command("extend cal pool --pattern easy")
+      == refusal("--pattern has to be seven words with commas between them")
+    expect run_command("extend cal pool --days 3000000")
+      == refusal("those dates go past the year 9999")
+    expect run_command("TZ=Nowhere/Land extend cal pool").exit_code == 2
+    for option in ["--days 0", "--near-cells 11", "--gap-days 0", "--from 2027-02-30"] {
+      expect run_command("extend cal pool {option}").exit_code == 2
+    }
+
+    expect saved() == ""
+
+    write_file("cal", "")
+    expect run_command("extend cal pool").stderr.contains("cal: this isn't a valid calendar")
+    expect read_file("cal") == ""
+  })
+}
+
+test "a lost report has its own exit code, and the entries are kept" with scenarios {
+  with_pool(() => {
+    process = start_command("extend cal pool --days 1")
+    process.close_output()
+    expect process.wait_for_exit(1m) == 3
+    expect saved() == "01-04 ant"
+  })
+}
+
+test "whatever fails, the calendar is the old one or the new one" with scenarios {
+  with_pool(() => {
+    expect run_command("extend cal pool --days 1").exit_code == 0
+    check_all_or_nothing("extend cal pool --days 3")
+  })
+}
+
+test "two runs at once act as if one ran after the other" with scenarios {
+  with_pool(() => {
+    check_concurrent(
+      "extend cal pool --days 1",
+      each("extend cal pool --days 3", "extend cal pool --days 1 --from 2027-01-11"),
+    )
+  })
 }

@@ -7,15 +7,21 @@ pub data Rejected { name: Text, reason: Text }
 // Both lists are in order of name.
 pub data Pool { puzzles: List<Puzzle> = [], rejected: List<Rejected> = [] }
 
-// Reads every file whose name ends in .txt. One designer's mistake doesn't hold up the calendar,
-// so only a folder that can't be listed is a failure. Hidden files belong to editors and the like.
+// The name is that of a folder, a pipe, a bad link or a file that this user may not read.
+fn is_unusable_name(failure: io.Error) -> Bool {
+  failure.reason is :is_folder | :not_file | :missing | :invalid | :link | :not_folder | :denied
+}
+
+// Reads every file whose name ends in .txt, apart from hidden ones. One designer's mistake doesn't
+// hold up the calendar. But a failing disk does, since a date can't be given out again.
 pub fn read_pool(folder: Path) -> Pool fails io.Error {
   var pool = Pool {}
   for name in io.list_names(folder) {
     if name.starts_with(".") or not name.lower_ascii().ends_with(".txt") { continue }
     puzzle = Puzzle.parse(name, io.read("{folder}/{name}")) catch e {
       reason = match e {
-        io.Error(failure) => "{failure.reason}"
+        io.Error(failure) if is_unusable_name(failure) => "{failure.reason}"
+        io.Error(failure) => fail failure
         BadPuzzle(problem) => "{problem}"
       }
 

@@ -29,3 +29,10 @@ test "a file that can't be used is set aside, and the rest are read" {
 test "a missing folder isn't an empty pool" {
   expect read_pool("pool") fails io.Error { reason: :missing, .. }
 }
+
+test "a disk error isn't taken for a bad puzzle" {
+  io.make_folders("pool")
+  io.save("pool/a.txt", valid)
+  Fs.read.answer_next(:failed(:other))
+  expect read_pool("pool") fails io.Error { reason: :other, .. }
+}

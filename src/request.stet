@@ -1,0 +1,49 @@
+// What a run is asked to do, and which dates that lets it fill.
+import cli
+import time
+import ./calendar { Day, GapDays, Spacing }
+import ./likeness { FewCells }
+import ./planner { Pattern, Rules }
+import ./puzzle { Difficulty }
+
+pub type DayCount = Int where it >= 1
+
+pub data Request {
+  days: DayCount = 28,  // how many dates to cover
+  from: time.Date?,  // the first of them, if that's later than tomorrow
+  pattern: Text = "easy,easy,medium,medium,medium,hard,hard",  // the difficulties, from Monday
+  near_cells: FewCells = 3,  // boards that differ in at most this many cells are kept apart
+  gap_days: GapDays = 90,  // by at least this many days
+}
+
+pub Request is cli.Cli { from as "--from DATE", pattern as "--pattern LIST" }
+
+pub table BadRequest | message: Str {
+  bad_pattern        | "--pattern has to be seven words with commas between them"
+  too_far            | "those dates go past the year 9999"
+}
+
+pub fn Request.rules(self) -> Rules {
+  words = @pattern.split(',').list().map(word => {
+    Difficulty.of(word.trim().lower_ascii()) else fail BadRequest.bad_pattern
+  })
+
+  Rules {
+    pattern: Pattern.of(words) else fail BadRequest.bad_pattern,
+    spacing: Spacing { near_cells: @near_cells, gap_days: @gap_days },
+  }
+}
+
+pub data Span { first: Day, last: Day }
+
+// Today has shipped, so no option can make a run start before tomorrow.
+pub fn Request.span(self, today: Day) -> Span {
+  claim if succeeds {
+    today < result.first and result.last - result.first + 1 == @days
+  }
+
+  start = max(today + 1, @from?.day_number() else today)
+  first = Day.of(start) else fail BadRequest.too_far
+  end = first.checked_add(@days - 1) else fail BadRequest.too_far
+  Span { first, last: Day.of(end) else fail BadRequest.too_far }
+}
