@@ -87,7 +87,7 @@ fn extend(path: Path, folder: Path, request: Request) -> u8 {
     })
   }
 
-  io.write_stdout(report.dates(outcome)) catch e {
+  io.write_stdout(report.whole(outcome, pool.puzzles)) catch e {
     return stop(report_lost, "the run finished, but its report was lost: {e.unquoted()}")
   }
 

@@ -58,14 +58,43 @@ test "extend fills the dates from tomorrow, and reports one that stays empty" wi
   with_pool(() => {
     result = run_command("extend cal pool --days 4")
     expect result.exit_code == 1
-    expect result.stdout.starts_with("""
+    expect result.stdout == """
       2027-01-04 Mon  easy    ant.txt
       2027-01-05 Tue  easy    bee.txt
       2027-01-06 Wed  medium  cat.txt
       2027-01-07 Thu  medium  EMPTY
       2027-01-04 to 2027-01-07: 3 added, 1 empty
-      """)
+
+      easy    0 unused  runs out on 2027-01-11
+      medium  0 unused  runs out on 2027-01-07
+      hard    1 unused  runs out on 2027-01-10
+
+      """
     expect saved() == "01-04 ant, 01-05 bee, 01-06 cat"
+  })
+}
+
+test "the report names repeats, unknown difficulties and boards that are held back" with scenarios {
+  with_pool(() => {
+    add_puzzle("eel", "hard", "yzx/yzx/zxy/zxy")
+    add_puzzle("fox", "hard", "5/4/3/2/1")
+    add_puzzle("gnu\u{1b}", "esay", "a")
+    add_puzzle("hen", "medium", "babb/ccaa/bbcc")
+    expect run_command("extend cal pool --days 1") == CommandResult {
+      stdout: """
+        2027-01-04 Mon  easy  ant.txt
+        2027-01-04 to 2027-01-04: 1 added, 0 empty
+
+        eel.txt repeats ant.txt, which has 2027-01-04
+        fox.txt repeats dog.txt, so only one of them will be used
+        gnu\u{fffd}.txt has the difficulty esay, which isn't in the pattern
+
+        easy    1 unused  runs out on 2027-01-11
+        medium  2 unused  runs out on 2027-01-07, with 1 held back for spacing
+        hard    1 unused  runs out on 2027-01-10
+
+        """,
+    }
   })
 }
 

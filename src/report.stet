@@ -1,9 +1,13 @@
 // What a run tells the person who ran it.
+import printf
 import time
 import unicode
 import ./calendar { Calendar, Day }
+import ./forecast { Shortage, forecast }
 import ./planner { Rules }
+import ./puzzle { Puzzle }
 import ./request { Span }
+import ./standard_form { Form, standard_form }
 
 // What a run did.
 pub data Outcome { before: Calendar, after: Calendar, span: Span, rules: Rules }
@@ -26,7 +30,7 @@ const weekdays = ["Mon", "Tue", "Wed", "Thu", "Fri", "Sat", "Sun"]
 fn date(day: Day) -> time.Date { time.Date.from_day_number(day) }
 
 // A line for each date that was open, and the totals.
-pub fn dates(outcome: Outcome) -> Text {
+fn dates(outcome: Outcome) -> Text {
   rows: List<List<Text>> = outcome.open_days().map(day => [
     "{date(day)} {weekdays[date(day).weekday() - 1]}",
     outcome.rules.difficulty_on(day),
@@ -36,4 +40,45 @@ pub fn dates(outcome: Outcome) -> Text {
   unicode.format_table(rows, [])
     + "{date(outcome.span.first)} to {date(outcome.span.last)}: "
     + "{outcome.added_count()} added, {outcome.empty_count()} empty\n"
+}
+
+// Names the files that can't be published: repeats, and those with a difficulty that no day has.
+fn refusals(outcome: Outcome, pool: [Puzzle]) -> Text {
+  var text = "", first_names = Map<Form, Text>()
+  for puzzle in pool {
+    reason = if outcome.after.day_of(puzzle.board) is some(day) {
+      original = outcome.after.entries[day].name
+      if original == puzzle.name { continue }
+      "repeats {original}, which has {date(day)}"
+    } else if not outcome.rules.pattern.has(puzzle.difficulty) {
+      "has the difficulty {puzzle.difficulty}, which isn't in the pattern"
+    } else {
+      original = first_names.get_or_insert(standard_form(puzzle.board), puzzle.name)
+      if original == puzzle.name { continue }
+      "repeats {original}, so only one of them will be used"
+    }
+
+    text.add("{printf.replace_control_chars("{puzzle.name} {reason}")}\n")
+  }
+
+  text
+}
+
+// A line for each difficulty, which says when it runs out.
+fn supplies(outcome: Outcome, pool: [Puzzle]) -> Text {
+  rows: List<List<Text>> = forecast(outcome.after, pool, outcome.rules, outcome.span.first)
+    .map(supply => [supply.difficulty, "{supply.unused} unused", describe(supply.shortage)])
+
+  unicode.format_table(rows, [:left, :right])
+}
+
+fn describe(shortage: Shortage?) -> Text {
+  some(Shortage { day, held_back }) = shortage else return "doesn't run out"
+  if held_back == 0 { return "runs out on {date(day)}" }
+  "runs out on {date(day)}, with {held_back} held back for spacing"
+}
+
+pub fn whole(outcome: Outcome, pool: [Puzzle]) -> Text {
+  sections = [dates(outcome), refusals(outcome, pool), supplies(outcome, pool)]
+  sections.filter(section => not section.is_empty()).join("\n")
 }
