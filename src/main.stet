@@ -70,13 +70,25 @@ fn update_calendar(path: Path, puzzles: [Puzzle], request: Request) -> Outcome {
   latest else panic("an update that succeeds has called its closure")
 }
 
+fn preview(path: Path, puzzles: [Puzzle], request: Request) -> Outcome {
+  contents = io.read(path) catch io.Error { reason: :missing, .. } { fail NoCalendar {} }
+  plan(calendar_file.decode(contents), puzzles, request, local_today())
+}
+
 fn extend(path: Path, folder: Path, request: Request) -> u8 {
+  claim never uses files except [files.read, update_calendar]
+  claim if request.dry_run { update_calendar never called }
+
   pool = read_pool(folder) catch e { return stop(failed, e.unquoted()) }
   for file in pool.rejected {
     io.print_error("puzzles: skipped {file.name}: {file.reason}")
   }
 
-  outcome = update_calendar(path, pool.puzzles, request) catch e {
+  outcome = (if request.dry_run {
+    preview(path, pool.puzzles, request)
+  } else {
+    update_calendar(path, pool.puzzles, request)
+  }) catch e {
     return stop(failed, match e {
       NoCalendar(_) =>
         "{path.display()}: there's no such calendar. To start one, use `puzzles init`"
@@ -85,6 +97,10 @@ fn extend(path: Path, folder: Path, request: Request) -> u8 {
       zone.UnknownZone(_) => "today's date isn't known, because the time zone in TZ isn't"
       io.Error(failure) => failure.unquoted()
     })
+  }
+
+  if request.dry_run {
+    io.print_error("puzzles: this is a dry run, so nothing was saved")
   }
 
   io.write_stdout(report.whole(outcome, pool.puzzles)) catch e {

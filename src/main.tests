@@ -98,6 +98,19 @@ test "the report names repeats, unknown difficulties and boards that are held ba
   })
 }
 
+test "a dry run prints what the real run will, and saves nothing" with scenarios {
+  with_pool(() => {
+    previewed = run_command("extend cal pool --dry-run")
+    expect saved() == ""
+    expect previewed == CommandResult {
+      ..run_command("extend cal pool"),
+      stderr: "puzzles: this is a dry run, so nothing was saved\n",
+    }
+
+    expect run_command("extend typo pool --dry-run") == run_command("extend typo pool")
+  })
+}
+
 test "a run with nothing to add leaves the file as it is" with scenarios {
   with_pool(() => {
     expect run_command("extend cal pool --days 3").exit_code == 0

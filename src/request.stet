@@ -14,6 +14,7 @@ pub data Request {
   pattern: Text = "easy,easy,medium,medium,medium,hard,hard",  // the difficulties, from Monday
   near_cells: FewCells = 3,  // boards that differ in at most this many cells are kept apart
   gap_days: GapDays = 90,  // by at least this many days
+  dry_run: Bool = false,  // print the report, but don't change the calendar
 }
 
 pub Request is cli.Cli { from as "--from DATE", pattern as "--pattern LIST" }
