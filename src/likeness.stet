@@ -78,12 +78,50 @@ fn first_conflict(a: [u8], b: [u8], ignored: [Int]) -> (Int, Int)? {
   none
 }
 
+// Looks for more than `spare` conflicts that share no cell. That one pass settles nearly every pair
+// of unrelated boards, and cuts most of the search's branches short.
+fn are_plainly_apart(a: [u8], b: [u8], ignored: [Int], spare: FewCells) -> Bool {
+  require a.size == b.size
+  claim if result { not can_match(a, b, ignored, spare) }
+
+  // For each color, a cell that has it and isn't in a conflict yet, or -1.
+  var free_in_a = [-1; 256], free_in_b = [-1; 256], conflicts = 0
+  spec var used: [Int] = ignored
+  for at in 0..a.size {
+    invariant 0 <= conflicts <= spare and every cell in used { cell < at or ignored.has(cell) }
+    invariant every c: u8 {
+      is_free(free_in_a[c], c, a[..at], used) and is_free(free_in_b[c], c, b[..at], used)
+    }
+
+    invariant if can_match(a, b, ignored, spare) { can_match(a, b, used, spare - conflicts) }
+
+    if ignored.has(at) { continue }
+    like_in_a = free_in_a[a[at]]
+    other = if like_in_a >= 0 and b[like_in_a] != b[at] { like_in_a } else { free_in_b[b[at]] }
+    if other < 0 or (a[other] == a[at]) == (b[other] == b[at]) {
+      free_in_a[a[at]] = at
+      free_in_b[b[at]] = at
+      continue
+    }
+
+    proof whole_conflict_costs_a_cell(a, b, used, spare - conflicts, other, at)
+    if conflicts == spare { return true }
+    conflicts += 1
+    spec used = used + [other, at]
+    free_in_a[a[other]] = -1
+    free_in_b[b[other]] = -1
+  }
+
+  false
+}
+
 // Tries ignoring each cell of the first conflict in turn.
 fn search(a: [u8], b: [u8], edit ignored: List<Int>, spare: FewCells) -> Bool {
   require a.size == b.size
   claim ignored == old ignored
   claim result == can_match(a, b, ignored, spare)
 
+  if are_plainly_apart(a, b, ignored, spare) { return false }
   (i, j) = first_conflict(a, b, ignored) else {
     proof matched(a, b, ignored, spare)
     return true

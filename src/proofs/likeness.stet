@@ -59,3 +59,27 @@ proof fn conflict_costs_a_cell(a: [u8], b: [u8], ignored: [Int], spare: Int, i: 
     spend(a, b, ignored, spare, more, j)
   }
 }
+
+spec fn is_free(cell: Int, color: u8, seen: [u8], used: [Int]) -> Bool {
+  cell == -1 or (0 <= cell < seen.size and seen[cell] == color and not used.has(cell))
+}
+
+// Ignoring both cells of a conflict saves at least one of the spare cells.
+proof fn whole_conflict_costs_a_cell(a: [u8], b: [u8], ignored: [Int], spare: Int, i: Int, j: Int) {
+  require a.size == b.size, 0 <= i < j < a.size, not ignored.has(i), not ignored.has(j)
+  require (a[i] == a[j]) != (b[i] == b[j])
+  claim if can_match(a, b, ignored, spare) {
+    spare > 0 and can_match(a, b, ignored + [i, j], spare - 1)
+  }
+
+  conflict_costs_a_cell(a, b, ignored, spare, i, j)
+  prove every more: Cells {
+    if more.indexes.size <= spare - 1
+        and (match_except(a, b, ignored + [i] + more.indexes)
+          or match_except(a, b, ignored + [j] + more.indexes)) {
+      can_match(a, b, ignored + [i, j], spare - 1)
+    }
+  } by {
+    witness(a, b, ignored + [i, j], spare - 1, more)
+  }
+}

@@ -1,0 +1,70 @@
+#!/usr/bin/env python3
+"""Publishes ten years from 10,000 puzzles with the built program, and checks the file it writes."""
+import datetime
+import itertools
+import json
+import os
+import random
+import subprocess
+
+SIDE, COLORS, GAP_DAYS = 10, "abcd", 90
+PATTERN = ["easy", "easy", "medium", "medium", "medium", "hard", "hard"]
+rng = random.Random(1)
+
+
+def turns(rows):
+    for _ in range(4):
+        rows = ["".join(column) for column in zip(*reversed(rows))]
+        yield rows
+        yield rows[::-1]
+
+
+def disguises(rows):
+    for turned in turns(rows):
+        for palette in itertools.permutations(COLORS):
+            yield "".join(turned).translate(str.maketrans(COLORS, "".join(palette)))
+
+
+def run(*arguments):
+    done = subprocess.run([os.environ["PROGRAM"], *arguments], capture_output=True, text=True, timeout=120)
+    assert done.returncode == 0, (done.returncode, done.stdout[-500:], done.stderr)
+    return done.stdout
+
+
+def entries():
+    with open("calendar.json") as file:
+        return json.load(file)["entries"]
+
+
+# Each family is a board and four disguised copies: one exact, and three with a cell repainted. So a
+# family's boards are near each other, and its first two are repeats.
+os.mkdir("pool")
+for family in range(2000):
+    original = rng.choices(COLORS, k=SIDE * SIDE)
+    for member in range(5):
+        cells = list(original)
+        if member >= 2:
+            cells[member] = rng.choice(COLORS.replace(cells[member], ""))
+        text = "".join(cells).translate(str.maketrans(COLORS, "".join(rng.sample(COLORS, 4))))
+        rows = rng.choice(list(turns([text[at : at + SIDE] for at in range(0, len(text), SIDE)])))
+        with open(f"pool/{family:04}-{member}.txt", "w") as file:
+            file.write(f"difficulty: {rng.choice(PATTERN)}\n" + "\n".join(rows) + "\n")
+
+run("init", "calendar.json")
+run("extend", "calendar.json", "pool", "--days", "1825", "--from", "2100-01-01")
+first_half = entries()
+report = run("extend", "calendar.json", "pool", "--days", "3650", "--from", "2100-01-01")
+published = entries()
+assert len(published) == 3650 and published[:1825] == first_half
+assert report.count(" repeats ") == 2000 and report.count("runs out on") == 3
+
+seen, last_date_of_family = set(), {}
+for entry in published:
+    date = datetime.date.fromisoformat(entry["date"])
+    assert entry["difficulty"] == PATTERN[date.weekday()], entry
+    least = min(disguises(entry["rows"]))
+    assert least not in seen, entry
+    seen.add(least)
+    family = entry["puzzle"][:4]
+    assert (date - last_date_of_family.get(family, datetime.date.min)).days >= GAP_DAYS, entry
+    last_date_of_family[family] = date
