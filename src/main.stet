@@ -3,7 +3,7 @@ import cli
 import io
 import system
 import zone
-import ./calendar { Calendar, Day }
+import ./calendar { Calendar, Day, Spacing }
 import ./calendar_file { Damaged }
 import ./planner
 import ./pool { read_pool }
@@ -53,6 +53,16 @@ data NoCalendar {}
 
 // Other runs wait from the read to the save, so that two can't give out the same date or board.
 fn update_calendar(path: Path, puzzles: [Puzzle], request: Request) -> Outcome {
+  // What's saved has all that was read, and adds no repeat and no near board that's too close.
+  claim before calendar_file.encode(now) {
+    last calendar_file.decode returned was
+      and planner.keeps_entries(was.entries, now.entries)
+      and planner.adds_no_clash(was.entries, now.entries, Spacing {
+        near_cells: request.near_cells,
+        gap_days: request.gap_days,
+      })
+  }
+
   var latest: Outcome? = none
   io.update(path, found => {
     contents = found else fail NoCalendar {}

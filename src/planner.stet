@@ -1,7 +1,9 @@
 // Fills a calendar's open dates from the pool, a day at a time.
 import time
+import ./board { Board }
 import ./calendar { Calendar, Day, Entries, Spacing, clashes, is_blocked }
 import ./puzzle { Difficulty, Puzzle }
+import ./standard_form as forms { is_repeat }
 
 // A difficulty for each day of the week, from Monday.
 pub type Pattern = List<Difficulty> where it.size == 7, "must name seven difficulties"
@@ -161,4 +163,32 @@ pub fn extended(was: Calendar, pool: [Puzzle], rules: Rules, first: Day, last: D
   }
 
   planner.calendar
+}
+
+// No two dates have the same board, whichever of them is turned and recolored.
+pub spec fn has_no_repeats(entries: Entries) -> Bool {
+  every day, puzzle in entries {
+    every other_day, other in entries {
+      day == other_day or not is_repeat(puzzle.board, other.board)
+    }
+  }
+}
+
+// An empty calendar has no repeats, so none ever has, whatever pools and rules the runs are given.
+pub proof fn no_board_is_published_twice(
+  was: Calendar,
+  pool: [Puzzle],
+  rules: Rules,
+  first: Day,
+  last: Day,
+) {
+  require has_no_repeats(was.entries)
+  claim has_no_repeats(extended(was, pool, rules, first, last).entries)
+
+  prove every a: Board {
+    every b: Board { is_repeat(a, b) == is_repeat(b, a) }
+  } by {
+    forms.same_form_means_repeat(a, b)
+    forms.same_form_means_repeat(b, a)
+  }
 }
