@@ -122,10 +122,7 @@ fn search(a: [u8], b: [u8], edit ignored: List<Int>, spare: FewCells) -> Bool {
   claim result == can_match(a, b, ignored, spare)
 
   if are_plainly_apart(a, b, ignored, spare) { return false }
-  (i, j) = first_conflict(a, b, ignored) else {
-    proof matched(a, b, ignored, spare)
-    return true
-  }
+  (i, j) = first_conflict(a, b, ignored) else return true
 
   proof conflict_costs_a_cell(a, b, ignored, spare, i, j)
   if spare == 0 { return false }

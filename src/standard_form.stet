@@ -27,9 +27,7 @@ fn uncolored(board: Board) -> Form {
   var first_index: [Int?; 256] = [none; 256]
   var labels = List<Int>()
   for index, color in board.cells {
-    invariant labels.size == index
     invariant every c: u8 { first_index[c] == board.cells[..index].find(c) }
-    invariant every i in 0..index { board.cells.find(board.cells[i]) == labels[i] }
 
     first = first_index[color] else index
     first_index[color] = first
@@ -65,8 +63,6 @@ pub proof fn same_form_means_repeat(a: Board, b: Board) {
     prove every turn: Turn {
       if is_recoloring(a.turned(turn), b) { standard_form(a) == standard_form(b) }
     } by {
-      same_uncolored(a.turned(turn), b)
-      turns_keep_recoloring(a.turned(turn), b, turn)
       form_ignores_turn(a, turn)
       form_ignores_colors(a.turned(turn), b)
     }

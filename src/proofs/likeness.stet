@@ -7,13 +7,6 @@ proof fn witness(a: [u8], b: [u8], ignored: [Int], spare: Int, more: Cells) {
   claim can_match(a, b, ignored, spare)
 }
 
-proof fn matched(a: [u8], b: [u8], ignored: [Int], spare: Int) {
-  require spare >= 0, match_except(a, b, ignored)
-  claim can_match(a, b, ignored, spare)
-
-  witness(a, b, ignored, spare, Cells { indexes: [] })
-}
-
 proof fn spend(a: [u8], b: [u8], ignored: [Int], spare: Int, more: Cells, cell: Int) {
   require more.indexes.size <= spare, match_except(a, b, ignored + more.indexes)
   claim if more.indexes.has(cell) { spare > 0 and can_match(a, b, ignored + [cell], spare - 1) }
@@ -54,6 +47,7 @@ proof fn conflict_costs_a_cell(a: [u8], b: [u8], ignored: [Int], spare: Int, i: 
         and (can_match(a, b, ignored + [i], spare - 1) or can_match(a, b, ignored + [j], spare - 1))
     }
   } by {
+    // This is the heart of it: if neither cell were ignored, the lists wouldn't match.
     prove more.indexes.has(i) or more.indexes.has(j)
     spend(a, b, ignored, spare, more, i)
     spend(a, b, ignored, spare, more, j)
@@ -73,13 +67,4 @@ proof fn whole_conflict_costs_a_cell(a: [u8], b: [u8], ignored: [Int], spare: In
   }
 
   conflict_costs_a_cell(a, b, ignored, spare, i, j)
-  prove every more: Cells {
-    if more.indexes.size <= spare - 1
-        and (match_except(a, b, ignored + [i] + more.indexes)
-          or match_except(a, b, ignored + [j] + more.indexes)) {
-      can_match(a, b, ignored + [i, j], spare - 1)
-    }
-  } by {
-    witness(a, b, ignored + [i, j], spare - 1, more)
-  }
 }

@@ -51,8 +51,6 @@ proof fn turn_is_undone(board: Board, turn: Turn) {
   claim board.turned(turn).turned(undoing(turn)) == board
 
   turns_combine(board, turn, undoing(turn))
-  prove combined(turn, undoing(turn)) == :unchanged
-  prove board.turned(:unchanged) == board
 }
 
 proof fn turns_keep_recoloring(a: Board, b: Board, turn: Turn) {
@@ -69,7 +67,6 @@ proof fn form_ignores_colors(a: Board, b: Board) {
 
   prove every turn: Turn { uncolored(a.turned(turn)) == uncolored(b.turned(turn)) } by {
     turns_keep_recoloring(a, b, turn)
-    same_uncolored(a.turned(turn), b.turned(turn))
   }
 }
 
