@@ -22,5 +22,18 @@ expect_exit 0 "$PROGRAM" init calendar.json
 expect_text calendar.json '"entries": []'
 expect_exit 2 "$PROGRAM" init calendar.json
 
+# Names that aren't plain files are skipped, and a pipe doesn't hang the run.
+mkdir pool
+printf 'difficulty: easy\nab\n' > pool/plain.txt
+printf 'difficulty: easy\nabc\n' > outside.txt
+mkfifo pool/pipe.txt
+ln -s nothing pool/dangling.txt
+ln -s loop.txt pool/loop.txt
+ln -s ../outside.txt pool/outside.txt
+expect_exit 1 "$PROGRAM" extend calendar.json pool --from 2100-01-04 --days 2
+expect_text out '2100-01-04 Mon  easy  plain.txt'
+expect_text out '2100-01-05 Tue  easy  EMPTY'
+for name in pipe dangling loop outside; do expect_text err "skipped $name.txt"; done
+
 expect_exit 0 "$PROGRAM" --help
 expect_text out usage
