@@ -19,3 +19,20 @@
 5. A date is left empty only if no candidate qualifies, and it's then reported.
 6. A crash, or two runs at once, never damages the calendar or loses an entry.
 7. If the pool and the options stay as they are, each difficulty runs out on the date that was given.
+
+## Other rules
+- Each date, in order, gets the first puzzle by file name that qualifies. No search looks for an
+  order that would fill more dates.
+- Boards of different shapes are never near. Upper and lower case are different colors.
+- Files that repeat each other are reported, and whichever gets a date first is used, even if their
+  difficulties differ. Repeats, and difficulties that aren't in the pattern, don't change the exit code.
+- Editing a file whose puzzle has a date doesn't change that entry. The edited board is a new candidate.
+- In the pool, hidden files, subfolders and names that don't end in `.txt` are ignored in silence.
+- A `.txt` that's malformed, can't be opened or links out of the pool is reported and skipped. A disk
+  error stops the run, since a date can't be given out again.
+- In a puzzle file, blank lines, spaces around a line and the case of the first line don't count.
+- `extend` never makes a calendar, and `init` never replaces a file.
+- A calendar that's damaged, or has a field that this program doesn't know, is refused and left alone.
+  One that already has repeats or near boards, as an imported history may, is accepted.
+- The options aren't saved. Changing them affects only the entries that are added afterward.
+- The forecast looks from the run's first date on, and the count of unused boards counts repeats once.

@@ -1,0 +1,6 @@
+difficulty: easy
+..R..
+..RR.
+..R..
+BBBBB
+.BBB.

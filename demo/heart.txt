@@ -1,0 +1,6 @@
+difficulty: easy
+.R.R.
+RRRRR
+RRRRR
+.RRR.
+..R..

@@ -1,0 +1,6 @@
+difficulty: medium
+..B..
+.BBB.
+BBBBB
+.GYG.
+.GKG.

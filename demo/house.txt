@@ -1,0 +1,6 @@
+difficulty: medium
+..R..
+.RRR.
+RRRRR
+.YYY.
+.YBY.

@@ -1,0 +1,6 @@
+difficulty: hard
+BBBBB
+....B
+RRR.B
+R...B
+RRRRB

@@ -1,0 +1,6 @@
+difficulty: hard
+RRRRR
+RYYYR
+RYBYR
+RYYYR
+RRRRR

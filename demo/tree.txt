@@ -1,0 +1,6 @@
+difficulty: medium
+..G..
+.GGG.
+GGGGG
+..B..
+..B..

@@ -1,0 +1,6 @@
+difficulty: medium
+.PPP.
+PPPPP
+..K..
+..K..
+.KK..

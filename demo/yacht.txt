@@ -1,0 +1,6 @@
+difficulty: hard
+.W...
+WW...
+WWGGG
+WW.G.
+.W...
