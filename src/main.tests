@@ -162,6 +162,36 @@ test "the options set the pattern and the spacing" with scenarios {
   })
 }
 
+test "by default, a run covers 28 dates, with two easy, three medium and two hard" with scenarios {
+  with_pool(() => {
+    lines = run_command("extend cal pool").stdout.lines()
+    expect lines[28] == "2027-01-04 to 2027-01-31: 4 added, 24 empty"
+    expect lines[..7].map(line => line.words().list()[1..3].join(" ")).join(", ")
+      == "Mon easy, Tue easy, Wed medium, Thu medium, Fri medium, Sat hard, Sun hard"
+  })
+}
+
+// 04-04 is the Sunday that's 90 days after 01-04. The day before it is hard too, so a gap that's a
+// day shorter or longer gives another date.
+test "by default, boards within 3 cells are 90 days apart, and others needn't be" with scenarios {
+  with_pool(() => {
+    (picture, date) = each(("bbba/aaaa/aaaa", "04-04"), ("bbbb/aaaa/aaaa", "01-09"))
+    add_puzzle("ant", "easy", "aaaa/aaaa/aaaa")
+    add_puzzle("dog", "hard", picture)
+    expect run_command("extend cal pool --days 100").exit_code == 1
+    expect saved() == "01-04 ant, 01-05 bee, 01-06 cat, {date} dog"
+  })
+}
+
+test "the spacing options take the whole range that the README gives, and no more" with scenarios {
+  with_pool(() => {
+    (option, least, most) = each(("--near-cells", 0, 10), ("--gap-days", 1, 3660))
+    for (value, exit_code) in [(least - 1, 2), (least, 0), (most, 0), (most + 1, 2)] {
+      expect run_command("extend cal pool --days 1 {option}={value}").exit_code == exit_code
+    }
+  })
+}
+
 test "a bad puzzle file is reported, and the rest are used" with scenarios {
   with_pool(() => {
     add_puzzle("ant", "easy", "ab/abc")
