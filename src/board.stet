@@ -1,4 +1,5 @@
 // A rectangle of colored cells, and the eight ways to rotate and mirror it.
+part proofs/board
 
 // The cells go row by row. Each holds the character that stands for its color.
 pub data Board { width: Size, height: Size, cells: List<u8> }
@@ -41,6 +42,32 @@ pub fn Board.turned(self, turn: Turn) -> Board {
   cells = List.filled_by(@cells.size, index => @cells[turn.source(@width, @height, index)])
   (width, height) = if turn.transposes { (@height, @width) } else { (@width, @height) }
   Board { width, height, cells }
+}
+
+// Where a turn takes the cell in this row and column, going by the turn's name and not its moves.
+pub spec fn Turn.destination(self, board: Board, row: Int, column: Int) -> (Int, Int) {
+  from_bottom = board.height - 1 - row
+  from_right = board.width - 1 - column
+  match self {
+    :unchanged => (row, column)
+    :mirror_left_right => (row, from_right)
+    :mirror_top_bottom => (from_bottom, column)
+    :half_turn => (from_bottom, from_right)
+    :mirror_diagonal => (column, row)
+    :quarter_left => (from_right, row)
+    :quarter_right => (column, from_bottom)
+    :mirror_antidiagonal => (from_right, from_bottom)
+  }
+}
+
+// The eight turns are the rotations and reflections, on a board of any size.
+pub proof fn turn_moves_cell_as_named(board: Board, turn: Turn, row: Int, column: Int) {
+  require 0 <= row < board.height, 0 <= column < board.width
+
+  spec turned = board.turned(turn)
+  spec to = turn.destination(board, row, column)
+  claim 0 <= to.0 < turned.height and 0 <= to.1 < turned.width
+  claim turned.cells[to.0 * turned.width + to.1] == board.cells[row * board.width + column]
 }
 
 pub fn Board.rows(self) -> List<Text> { @cells.chunks(@width).map(row => row.utf8_lossy()) }

@@ -1,7 +1,7 @@
 // Reduces a board to a form that's the same however the board is rotated, mirrored or recolored.
 part proofs/standard_form
 
-import ./board { Board, Turn }
+import ./board { Board, Turn, turn_is_undone, turns_combine, undoing }
 
 // Swapping colors turns one board into the other: two cells match on one if they do on the other.
 pub spec fn is_recoloring(a: Board, b: Board) -> Bool {
