@@ -1,7 +1,7 @@
 // The puzzles that have a date, and the rules on which board may join them.
 import time
 import ./board { Board }
-import ./likeness { FewCells, Probe, is_near }
+import ./likeness { FewCells, Probe, is_near, nearness_is_mutual }
 import ./puzzle { Puzzle }
 import ./standard_form as forms { Form, is_repeat, standard_form }
 
@@ -24,6 +24,15 @@ pub spec fn clashes(
 ) -> Bool {
   is_repeat(board, other)
     or ((day - other_day).abs() < spacing.gap_days and is_near(board, other, spacing.near_cells))
+}
+
+// So a new board only has to be tested against the others, and not they against it.
+pub proof fn clashes_are_mutual(day: Int, a: Board, other_day: Int, b: Board, spacing: Spacing) {
+  claim clashes(day, a, other_day, b, spacing) == clashes(other_day, b, day, a, spacing)
+
+  forms.same_form_means_repeat(a, b)
+  forms.same_form_means_repeat(b, a)
+  nearness_is_mutual(a, b, spacing.near_cells)
 }
 
 pub spec fn is_blocked(entries: Entries, day: Int, board: Board, spacing: Spacing) -> Bool {

@@ -6,7 +6,7 @@
 // to count as a difference.
 part proofs/likeness
 
-import ./board { Board, Turn }
+import ./board { Board, Turn, source_is_undone, turn_is_undone, undoing }
 
 // The search can take twice as long for each cell, and more than this is no longer "a few".
 pub type FewCells = Int where 0 <= it <= 10
@@ -35,6 +35,19 @@ pub spec data Cells { indexes: [Int] }
 pub spec fn can_match(a: [u8], b: [u8], ignored: [Int], spare: Int) -> Bool {
   any more: Cells {
     more.indexes.size <= spare and match_except(a, b, ignored + more.indexes)
+  }
+}
+
+// It doesn't matter which of two boards is the one that's turned and recolored.
+pub proof fn nearness_is_mutual(a: Board, b: Board, limit: Int) {
+  claim is_near(a, b, limit) == is_near(b, a, limit)
+
+  prove every turn: Turn {
+    (if is_near_unturned(a.turned(turn), b, limit) { is_near(b, a, limit) })
+      and (if is_near_unturned(b.turned(turn), a, limit) { is_near(a, b, limit) })
+  } by {
+    turning_back_is_near(a, b, turn, limit)
+    turning_back_is_near(b, a, turn, limit)
   }
 }
 

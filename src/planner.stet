@@ -1,9 +1,9 @@
 // Fills a calendar's open dates from the pool, a day at a time.
 import time
-import ./board { Board }
-import ./calendar { Calendar, Day, Entries, Spacing, clashes, is_blocked }
+import ./calendar { Calendar, Day, Entries, Spacing, clashes, clashes_are_mutual, is_blocked }
+import ./likeness { is_near }
 import ./puzzle { Difficulty, Puzzle }
-import ./standard_form as forms { is_repeat }
+import ./standard_form { is_repeat }
 
 // A difficulty for each day of the week, from Monday.
 pub type Pattern = List<Difficulty> where it.size == 7, "must name seven difficulties"
@@ -128,11 +128,11 @@ pub spec fn adds_only_as_asked(
   }
 }
 
-// No new entry clashes with an old one, on any date, or with a new one before it.
+// Two entries clash only if both were there already.
 pub spec fn adds_no_clash(was: Entries, now: Entries, spacing: Spacing) -> Bool {
   every day, puzzle in now {
     every other_day, other in now {
-      if not was.has(day) and (was.has(other_day) or other_day < day) {
+      if day != other_day and not (was.has(day) and was.has(other_day)) {
         not clashes(day, puzzle.board, other_day, other.board, spacing)
       }
     }
@@ -160,6 +160,17 @@ pub fn extended(was: Calendar, pool: [Puzzle], rules: Rules, first: Day, last: D
     }
 
     planner.fill(day)
+    prove every other_day, other in planner.calendar.entries {
+      if other_day != day
+          and not was.entries.has(day)
+          and planner.calendar.entries.get(day) is some(puzzle) {
+        not clashes(other_day, other.board, day, puzzle.board, rules.spacing)
+      }
+    } by {
+      if planner.calendar.entries.get(day) is some(added) {
+        clashes_are_mutual(day, added.board, other_day, other.board, rules.spacing)
+      }
+    }
   }
 
   planner.calendar
@@ -184,11 +195,30 @@ pub proof fn no_board_is_published_twice(
 ) {
   require has_no_repeats(was.entries)
   claim has_no_repeats(extended(was, pool, rules, first, last).entries)
+}
 
-  prove every a: Board {
-    every b: Board { is_repeat(a, b) == is_repeat(b, a) }
-  } by {
-    forms.same_form_means_repeat(a, b)
-    forms.same_form_means_repeat(b, a)
+// Any two near boards are at least the gap apart, whichever of them is turned and recolored.
+pub spec fn keeps_near_boards_apart(entries: Entries, spacing: Spacing) -> Bool {
+  every day, puzzle in entries {
+    every other_day, other in entries {
+      if day != other_day and is_near(puzzle.board, other.board, spacing.near_cells) {
+        (day - other_day).abs() >= spacing.gap_days
+      }
+    }
   }
+}
+
+// An empty calendar keeps its near boards apart, so it always does, as long as no run is given a
+// looser spacing.
+pub proof fn near_boards_stay_apart(
+  was: Calendar,
+  pool: [Puzzle],
+  rules: Rules,
+  first: Day,
+  last: Day,
+  spacing: Spacing,
+) {
+  require keeps_near_boards_apart(was.entries, spacing)
+  require rules.spacing.near_cells >= spacing.near_cells, rules.spacing.gap_days >= spacing.gap_days
+  claim keeps_near_boards_apart(extended(was, pool, rules, first, last).entries, spacing)
 }

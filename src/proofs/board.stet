@@ -51,3 +51,12 @@ pub proof fn turn_is_undone(board: Board, turn: Turn) {
 
   turns_combine(board, turn, undoing(turn))
 }
+
+pub proof fn source_is_undone(board: Board, turn: Turn, index: Int) {
+  require 0 <= index < board.cells.size
+
+  spec turned = board.turned(turn)
+  claim undoing(turn)
+      .source(turned.width, turned.height, turn.source(board.width, board.height, index))
+    == index
+}

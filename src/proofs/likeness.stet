@@ -68,3 +68,42 @@ proof fn whole_conflict_costs_a_cell(a: [u8], b: [u8], ignored: [Int], spare: In
 
   conflict_costs_a_cell(a, b, ignored, spare, i, j)
 }
+
+// Turning two boards alike takes the cells where they differ along with them.
+proof fn turning_keeps_match(a: Board, b: Board, turn: Turn, limit: Int, more: Cells) {
+  require a.width == b.width, a.height == b.height
+  require more.indexes.size <= limit, match_except(a.cells, b.cells, more.indexes)
+  claim can_match(b.turned(turn).cells, a.turned(turn).cells, [], limit)
+
+  turned = a.turned(turn)
+  moved = more.indexes.map(i => {
+    if 0 <= i < a.cells.size { undoing(turn).source(turned.width, turned.height, i) } else { i }
+  })
+
+  prove every i in 0..a.cells.size {
+    if more.indexes.has(turn.source(a.width, a.height, i)) { moved.has(i) }
+  } by {
+    source_is_undone(a, turn, i)
+  }
+
+  witness(b.turned(turn).cells, turned.cells, [], limit, Cells { indexes: moved })
+}
+
+proof fn turning_back_is_near(a: Board, b: Board, turn: Turn, limit: Int) {
+  claim if is_near_unturned(a.turned(turn), b, limit) {
+    is_near_unturned(b.turned(undoing(turn)), a, limit)
+  }
+
+  turn_is_undone(a, turn)
+  turned = a.turned(turn)
+  prove every more: Cells {
+    if turned.width == b.width
+        and turned.height == b.height
+        and more.indexes.size <= limit
+        and match_except(turned.cells, b.cells, [] + more.indexes) {
+      can_match(b.turned(undoing(turn)).cells, a.cells, [], limit)
+    }
+  } by {
+    turning_keeps_match(turned, b, undoing(turn), limit, more)
+  }
+}
