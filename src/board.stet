@@ -70,7 +70,19 @@ pub proof fn turn_moves_cell_as_named(board: Board, turn: Turn, row: Int, column
   claim turned.cells[to.0 * turned.width + to.1] == board.cells[row * board.width + column]
 }
 
-pub fn Board.rows(self) -> List<Text> { @cells.chunks(@width).map(row => row.utf8_lossy()) }
+// Each cell is an ASCII letter, digit or symbol, so the board can be written as text.
+pub fn Board.is_printable(self) -> Bool { @cells.all(cell => cell is '!'..='~') }
+
+// These are the board's rows, from the top.
+pub spec fn Board.has_rows(self, rows: [Text]) -> Bool {
+  rows.size == @height and every at, row in rows { row == @cells[at * @width..(at + 1) * @width] }
+}
+
+pub fn Board.rows(self) -> List<Text> {
+  claim if @is_printable() { @has_rows(result) }
+
+  @cells.chunks(@width).map(row => row.utf8_lossy())
+}
 
 pub type BadBoard = no_rows | uneven_row(Int) | bad_color(Int)
 
@@ -85,15 +97,30 @@ BadBoard is Shown {
 }
 
 pub fn Board.from_rows(rows: [Text]) -> Board {
+  claim if succeeds { result.is_printable() and result.has_rows(rows) }
+  claim every written: Board {
+    if written.is_printable() and written.has_rows(rows) { succeeds and result == written }
+  }
+
   width = rows.first()?.size else 0
   if width == 0 { fail BadBoard.no_rows }
 
   var cells = List<u8>()
   for index, row in rows {
+    invariant cells.size == index * width and cells.all(cell => cell is '!'..='~')
+    invariant every at in 0..index { rows[at] == cells[at * width..(at + 1) * width] }
+
     if not row.bytes.all(cell => cell is '!'..='~') { fail BadBoard.bad_color(index + 1) }
     if row.size != width { fail BadBoard.uneven_row(index + 1) }
     cells.extend(row)
   }
 
-  Board { width, height: rows.size, cells }
+  board = Board { width, height: rows.size, cells }
+  prove every other: Board {
+    if other.has_rows(rows) { board == other }
+  } by {
+    rows_settle_board(board, other, rows)
+  }
+
+  board
 }

@@ -7,7 +7,7 @@ pub type Difficulty = Text
     "must be one word, in lower case"
 
 // `name` is that of the file that it came from.
-pub data Puzzle { name: Text, difficulty: Difficulty, board: Board }
+pub data Puzzle { name: Text, difficulty: Difficulty, board: Board } where board.is_printable()
 
 pub type BadPuzzle = not_text | no_difficulty | bad_board(BadBoard)
 

@@ -1,4 +1,5 @@
-// How turns add up: two in a row are one of the eight, and each can be undone.
+// How turns add up (two in a row are one of the eight, and each can be undone), and why a board's
+// rows say all there is to it.
 part of board
 
 spec fn turn_with(flips_rows: Bool, flips_columns: Bool, transposes: Bool) -> Turn {
@@ -59,4 +60,15 @@ pub proof fn source_is_undone(board: Board, turn: Turn, index: Int) {
   claim undoing(turn)
       .source(turned.width, turned.height, turn.source(board.width, board.height, index))
     == index
+}
+
+proof fn rows_settle_board(a: Board, b: Board, rows: [Text]) {
+  require a.has_rows(rows), b.has_rows(rows)
+  claim a == b
+
+  prove a.width == rows[0].size and b.width == rows[0].size
+  prove every i in 0..a.cells.size { a.cells[i] == b.cells[i] } by {
+    prove a.cells[i] == rows[i / a.width][i % a.width]
+    prove b.cells[i] == rows[i / a.width][i % a.width]
+  }
 }
