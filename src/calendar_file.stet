@@ -29,6 +29,7 @@ spec fn lists(saved: [SavedEntry], entries: Entries) -> Bool {
 
 // The file's contents are JSON for just these entries.
 pub spec fn holds(contents: [u8], entries: Entries) -> Bool {
+  opaque
   text = json.unmarked(contents)
   is_utf8(text) and any saved: SavedCalendar {
     json.means_as_saved(text, saved) and lists(saved.entries, entries)

@@ -3,10 +3,11 @@ import cli
 import io
 import system
 import zone
-import ./calendar { Calendar, Day, Spacing }
+import ./calendar { Calendar, Day, Entries }
 import ./calendar_file { Damaged }
 import ./planner
 import ./pool { read_pool }
+import ./promises { is_as_requested }
 import ./puzzle { Puzzle }
 import ./report { Outcome }
 import ./request { BadRequest, Request }
@@ -17,6 +18,26 @@ type Command =
   | extend(calendar: cli.File, pool: cli.File, Request)  // fill the next open dates
 
 Command is cli.Cli
+
+// There are two ways to write a file, and only `update_calendar` can change one that exists.
+claim never uses files except [files.read, io.save_new, update_calendar]
+
+// A new calendar is empty.
+claim before io.save_new(_, contents, _) {
+  any entries: Entries {
+    entries.is_empty() and calendar_file.holds(contents, entries)
+  }
+}
+
+// It's given the command line's options and the puzzles that were read, and never in a dry run.
+claim before update_calendar(_, puzzles, request) {
+  last read_pool returned pool
+    and puzzles == pool.puzzles
+    and not request.dry_run
+    and any cli.read<Command>(_, _, _, _, _) returned command {
+      command is :extend(_, _, given) and given == request
+    }
+}
 
 const needs_attention: u8 = 1
 const failed: u8 = 2
@@ -43,36 +64,49 @@ fn plan(take before: Calendar, puzzles: [Puzzle], request: Request, today: Day) 
     }
   }
 
+  claim if succeeds {
+    identical(result.before, before)
+      and is_as_requested(before.entries, result.after.entries, puzzles, request, today)
+  }
+
   rules = request.rules()
   span = request.span(today)
   after = planner.extended(before, puzzles, rules, span.first, span.last)
   Outcome { before, after, span, rules }
 }
 
+// A run that adds nothing leaves the file as it is, however it's laid out.
+fn contents_after(outcome: Outcome, contents: [u8]) -> List<u8> {
+  proved require calendar_file.holds(contents, outcome.before.entries)
+  proved require planner.keeps_entries(outcome.before.entries, outcome.after.entries)
+  claim calendar_file.holds(result, outcome.after.entries)
+
+  proof pigeonhole(outcome.before.entries.keys(), day => day, outcome.after.entries.keys())
+  if outcome.added_count() == 0 { copy contents } else { calendar_file.encode(outcome.after) }
+}
+
 data NoCalendar {}
 
 // Other runs wait from the read to the save, so that two can't give out the same date or board.
 fn update_calendar(path: Path, puzzles: [Puzzle], request: Request) -> Outcome {
-  // What's saved has all that was read, and adds no repeat and no near board that's too close.
-  claim before calendar_file.encode(now) {
-    last calendar_file.decode returned was
-      and planner.keeps_entries(was.entries, now.entries)
-      and planner.adds_no_clash(was.entries, now.entries, Spacing {
-        near_cells: request.near_cells,
-        gap_days: request.gap_days,
-      })
-  }
+  claim never uses files except [files.read, io.update]
+  claim io.update.calls.size <= 1
 
   var latest: Outcome? = none
   io.update(path, found => {
-    contents = found else fail NoCalendar {}
-    outcome = plan(calendar_file.decode(contents), puzzles, request, local_today())
-    updated = if outcome.added_count() == 0 {
-      copy contents
-    } else {
-      calendar_file.encode(outcome.after)
+    // This closure's result is what's saved, so the claim is about the file's own bytes.
+    claim if succeeds {
+      found is some(contents)
+        and last local_today returned today
+        and latest is some(outcome)
+        and calendar_file.holds(contents, outcome.before.entries)
+        and calendar_file.holds(result, outcome.after.entries)
+        and is_as_requested(outcome.before.entries, outcome.after.entries, puzzles, request, today)
     }
 
+    contents = found else fail NoCalendar {}
+    outcome = plan(calendar_file.decode(contents), puzzles, request, local_today())
+    updated = contents_after(outcome, contents)
     latest = outcome
     updated
   })

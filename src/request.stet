@@ -24,7 +24,22 @@ pub table BadRequest | message: Str {
   too_far            | "those dates go past the year 9999"
 }
 
+// The word of --pattern that's for this day. Day 0 was a Thursday.
+pub spec fn Request.difficulty_on(self, day: Int) -> [u8] {
+  word = @pattern.parts(',').get((day + 3).floor_mod(7)) else return []
+  word.trim().lower_ascii()
+}
+
+pub spec fn Request.spacing(self) -> Spacing {
+  Spacing { near_cells: @near_cells, gap_days: @gap_days }
+}
+
 pub fn Request.rules(self) -> Rules {
+  claim if succeeds {
+    result.spacing == @spacing()
+      and every day: Day { result.difficulty_on(day) == @difficulty_on(day) }
+  }
+
   words = @pattern.split(',').list().map(word => {
     Difficulty.of(word.trim().lower_ascii()) else fail BadRequest.bad_pattern
   })
@@ -37,10 +52,25 @@ pub fn Request.rules(self) -> Rules {
 
 pub data Span { first: Day, last: Day }
 
+// The day is one of the --days from tomorrow, or from --from if that's later.
+pub spec fn Request.covers(self, day: Int, today: Day) -> Bool {
+  first = if @from is some(date) and date.day_number() > today {
+    date.day_number()
+  } else {
+    today + 1
+  }
+
+  first <= day < first + @days
+}
+
 // Today has shipped, so no option can make a run start before tomorrow.
 pub fn Request.span(self, today: Day) -> Span {
   claim if succeeds {
     today < result.first and result.last - result.first + 1 == @days
+  }
+
+  claim if succeeds {
+    every day: Day { (result.first <= day <= result.last) == @covers(day, today) }
   }
 
   start = max(today + 1, @from?.day_number() else today)
