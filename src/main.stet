@@ -7,7 +7,7 @@ import ./calendar { Calendar, Day, Entries }
 import ./calendar_file { Damaged }
 import ./planner
 import ./pool { read_pool }
-import ./promises { is_as_requested }
+import ./promises { is_as_requested, is_on_schedule }
 import ./puzzle { Puzzle }
 import ./report { Outcome }
 import ./request { BadRequest, Request }
@@ -67,6 +67,7 @@ fn plan(take before: Calendar, puzzles: [Puzzle], request: Request, today: Day) 
   claim if succeeds {
     identical(result.before, before)
       and is_as_requested(before.entries, result.after.entries, puzzles, request, today)
+      and is_on_schedule(result, puzzles, request, today)
   }
 
   rules = request.rules()
@@ -102,6 +103,7 @@ fn update_calendar(path: Path, puzzles: [Puzzle], request: Request) -> Outcome {
         and calendar_file.holds(contents, outcome.before.entries)
         and calendar_file.holds(result, outcome.after.entries)
         and is_as_requested(outcome.before.entries, outcome.after.entries, puzzles, request, today)
+        and is_on_schedule(outcome, puzzles, request, today)
     }
 
     contents = found else fail NoCalendar {}

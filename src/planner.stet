@@ -3,6 +3,7 @@ import time
 import ./calendar { Calendar, Day, Entries, Spacing, clashes, clashes_are_mutual, is_blocked }
 import ./likeness { is_near }
 import ./puzzle { Difficulty, Puzzle }
+import ./schedule { choice, scheduled, with_day_filled }
 import ./standard_form { is_repeat }
 
 // A difficulty for each day of the week, from Monday.
@@ -75,6 +76,8 @@ fn Planner.choose(edit self, day: Day) -> Int? {
     has_no_candidate(@calendar.entries, day, @pool, @rules)
   }
 
+  claim result == choice(SpecMap.of(@calendar.entries), day, @pool, @rules)
+
   difficulty = @rules.difficulty_on(day)
   for at, puzzle in @pool {
     if @retry_on[at] > day or puzzle.difficulty != difficulty { continue }
@@ -101,6 +104,11 @@ pub fn Planner.fill(edit self, day: Day) {
   } else {
     has_no_candidate(@calendar.entries, day, @pool, @rules)
   }
+
+  claim identical(
+    SpecMap.of(@calendar.entries),
+    with_day_filled(SpecMap.of((old @calendar).entries), day, @pool, @rules),
+  )
 
   if not @calendar.entries.has(day) and @choose(day) is some(at) { @calendar.add(day, @pool[at]) }
   @next_day += 1
@@ -148,9 +156,18 @@ pub fn extended(was: Calendar, pool: [Puzzle], rules: Rules, first: Day, last: D
     result.entries.has(day) or has_no_candidate(result.entries, day, pool, rules)
   }
 
+  claim identical(
+    SpecMap.of(result.entries),
+    scheduled(SpecMap.of(was.entries), pool, rules, first, last + 1),
+  )
+
   var planner = Planner.new(was, pool, rules, first)
   for day in first..last + 1 {
     invariant planner.next_day == day and planner.pool == pool and planner.rules == rules
+    invariant identical(
+      SpecMap.of(planner.calendar.entries),
+      scheduled(SpecMap.of(was.entries), pool, rules, first, day),
+    )
     invariant keeps_entries(was.entries, planner.calendar.entries)
     invariant adds_only_as_asked(was.entries, planner.calendar.entries, pool, rules, first, day - 1)
     invariant adds_no_clash(was.entries, planner.calendar.entries, rules.spacing)

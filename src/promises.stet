@@ -2,7 +2,9 @@
 import ./calendar { Day, Entries, Spacing, is_blocked }
 import ./planner { adds_no_clash, has_no_repeats, keeps_entries, keeps_near_boards_apart }
 import ./puzzle { Puzzle }
+import ./report { Outcome }
 import ./request { Request }
+import ./schedule { scheduled }
 
 // Entries are kept, and each date that was asked for gets a puzzle that fits, if there is one.
 pub spec fn is_as_requested(
@@ -29,6 +31,22 @@ pub spec fn is_as_requested(
         }
       }
     }
+}
+
+// Of the puzzles that fit a date, it gets the first. That's what a forecast counts on.
+pub spec fn is_on_schedule(
+  outcome: Outcome,
+  puzzles: [Puzzle],
+  request: Request,
+  today: Day,
+) -> Bool {
+  Outcome { before, after, span, rules } = outcome
+  request.rules() returns asked_rules
+    and rules == asked_rules
+    and request.span(today) returns asked_span
+    and span == asked_span
+    and SpecMap.of(after.entries)
+      == scheduled(SpecMap.of(before.entries), puzzles, rules, span.first, span.last + 1)
 }
 
 // What players must never see. A calendar starts empty, so each run carries these to the next.
