@@ -19,6 +19,8 @@
 5. A date is left empty only if no candidate qualifies, and it's then reported.
 6. A crash, or two runs at once, never damages the calendar or loses an entry.
 7. If the pool and the options stay as they are, each difficulty runs out on the date that was given.
+   That supposes that later runs leave no date out: one that ships before any run has covered it
+   uses no puzzle, which shifts the rest.
 
 ## Other rules
 - Each date, in order, gets the first puzzle by file name that qualifies. No search looks for an

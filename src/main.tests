@@ -98,6 +98,35 @@ test "the report names repeats, unknown difficulties and boards that are held ba
   })
 }
 
+test "nightly runs first leave a date empty on the day that the first one gave" with scenarios {
+  with_pool(() => {
+    add_puzzle("ape", "easy", "babb/ccaa/bbcc")
+    add_puzzle("asp", "easy", "abcdefg")
+    nightly = "extend cal pool --days 1 --pattern easy,easy,easy,easy,easy,easy,easy"
+    expect run_command(nightly).stdout.contains("runs out on 2027-01-07, with 1 held back")
+    for exit_code in [0, 0, 1] {
+      move_clock(day)
+      expect run_command(nightly).exit_code == exit_code
+    }
+
+    expect saved() == "01-04 ant, 01-05 asp, 01-06 bee"
+  })
+}
+
+test "a difficulty that lasts to the last date there is doesn't run out" with scenarios {
+  with_pool(() => {
+    expect run_command("extend cal pool --days 1 --from 9999-12-31").stdout == """
+      9999-12-31 Fri  medium  cat.txt
+      9999-12-31 to 9999-12-31: 1 added, 0 empty
+
+      easy    2 unused  doesn't run out
+      medium  0 unused  doesn't run out
+      hard    1 unused  doesn't run out
+
+      """
+  })
+}
+
 test "a dry run prints what the real run will, and saves nothing" with scenarios {
   with_pool(() => {
     previewed = run_command("extend cal pool --dry-run")

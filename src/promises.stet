@@ -4,7 +4,7 @@ import ./planner { adds_no_clash, has_no_repeats, keeps_entries, keeps_near_boar
 import ./puzzle { Puzzle }
 import ./report { Outcome }
 import ./request { Request }
-import ./schedule { scheduled }
+import ./schedule { forecast_is_on_schedule, scheduled }
 
 // Entries are kept, and each date that was asked for gets a puzzle that fits, if there is one.
 pub spec fn is_as_requested(
@@ -41,10 +41,12 @@ pub spec fn is_on_schedule(
   today: Day,
 ) -> Bool {
   Outcome { before, after, span, rules } = outcome
-  request.rules() returns asked_rules
-    and rules == asked_rules
-    and request.span(today) returns asked_span
-    and span == asked_span
+  rules.spacing == request.spacing()
+    and span.first <= span.last
+    and (every day: Day {
+      rules.difficulty_on(day) == request.difficulty_on(day)
+        and (span.first <= day <= span.last) == request.covers(day, today)
+    })
     and SpecMap.of(after.entries)
       == scheduled(SpecMap.of(before.entries), puzzles, rules, span.first, span.last + 1)
 }
@@ -66,4 +68,45 @@ pub proof fn players_are_not_harmed(
       and keeps_near_boards_apart(was, spacing) {
     keeps_near_boards_apart(now, spacing)
   }
+}
+
+// `later` is the calendar once this run and further ones, with the same pool and options, have
+// reached `end`, as `runs_keep_to_schedule` gives it. Each day of a difficulty has a puzzle until
+// the day that this run forecast, and that day has none.
+pub proof fn runs_out_as_forecast(
+  outcome: Outcome,
+  puzzles: [Puzzle],
+  request: Request,
+  today: Day,
+  later: Entries,
+  end: Int,
+  day: Day,
+) {
+  spec was = SpecMap.of(outcome.before.entries)
+  spec first = outcome.span.first
+
+  require is_on_schedule(outcome, puzzles, request, today)
+  require SpecMap.of(later) == scheduled(was, puzzles, outcome.rules, first, end)
+  require first <= day < end
+
+  claim every supply in outcome.supplies(puzzles) {
+    if supply.difficulty == request.difficulty_on(day) {
+      if supply.shortage is some(shortage) and day >= shortage.day {
+        day > shortage.day or not later.has(day)
+      } else {
+        later.has(day)
+      }
+    }
+  }
+
+  forecast_is_on_schedule(
+    was,
+    SpecMap.of(outcome.after.entries),
+    puzzles,
+    outcome.rules,
+    first,
+    outcome.span.last + 1,
+    end,
+    day,
+  )
 }

@@ -3,7 +3,7 @@ import printf
 import time
 import unicode
 import ./calendar { Calendar, Day }
-import ./forecast { Shortage, forecast }
+import ./forecast { Shortage, Supply, forecast }
 import ./planner { Rules }
 import ./puzzle { Puzzle }
 import ./request { Span }
@@ -24,6 +24,10 @@ fn Outcome.open_days(self) -> List<Day> {
 pub fn Outcome.added_count(self) -> Int { @after.entries.size - @before.entries.size }
 
 pub fn Outcome.empty_count(self) -> Int { @open_days().count(day => not @after.entries.has(day)) }
+
+pub fn Outcome.supplies(self, pool: [Puzzle]) -> List<Supply> {
+  forecast(@after, pool, @rules, @span.first)
+}
 
 const weekdays = ["Mon", "Tue", "Wed", "Thu", "Fri", "Sat", "Sun"]
 
@@ -66,7 +70,7 @@ fn refusals(outcome: Outcome, pool: [Puzzle]) -> Text {
 
 // A line for each difficulty, which says when it runs out.
 fn supplies(outcome: Outcome, pool: [Puzzle]) -> Text {
-  rows: List<List<Text>> = forecast(outcome.after, pool, outcome.rules, outcome.span.first)
+  rows: List<List<Text>> = outcome.supplies(pool)
     .map(supply => [supply.difficulty, "{supply.unused} unused", describe(supply.shortage)])
 
   unicode.format_table(rows, [:left, :right])

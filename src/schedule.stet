@@ -66,3 +66,23 @@ pub proof fn runs_keep_to_schedule(
     last + 1,
   )
 }
+
+// A forecast goes over the days of its own run again, and still gives each day what later runs do.
+pub proof fn forecast_is_on_schedule(
+  was: Schedule,
+  now: Schedule,
+  pool: [Puzzle],
+  rules: Rules,
+  first: Day,
+  end: Int,
+  later_end: Int,
+  day: Day,
+) {
+  require now == scheduled(was, pool, rules, first, end), first <= end, first <= day < later_end
+  claim scheduled(now, pool, rules, first, day + 1).get(day)
+    == scheduled(was, pool, rules, first, later_end).get(day)
+
+  schedule_resumes(was, now, pool, rules, first, end, first, day + 1)
+  later_days_leave_day_alone(was, pool, rules, first, max(end, day + 1), day)
+  later_days_leave_day_alone(was, pool, rules, first, later_end, day)
+}

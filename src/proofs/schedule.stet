@@ -55,3 +55,16 @@ proof fn schedule_resumes(
     }
   }
 }
+
+proof fn later_days_leave_day_alone(
+  was: Schedule,
+  pool: [Puzzle],
+  rules: Rules,
+  first: Day,
+  end: Int,
+  day: Day,
+) {
+  require first <= day < end
+  claim scheduled(was, pool, rules, first, end).get(day)
+    == scheduled(was, pool, rules, first, day + 1).get(day)
+}
