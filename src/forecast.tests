@@ -1,3 +1,5 @@
+import ./calendar { Entries }
+import ./model
 import ./planner { extended }
 import ./samples { Case, monday, puzzle, rules }
 
@@ -42,5 +44,25 @@ test "later runs first leave a date empty on the day that was forecast" (case: C
     }) else panic("16 puzzles don't last 24 weeks")
 
     expect forecasted.shortage?.day == monday + first_empty
+  }
+}
+
+fn count_by_model(entries: Entries, pool: [Puzzle], difficulty: Str) -> Int {
+  var seen = entries.map((_, published) => copy published.board)
+  for candidate in pool {
+    if candidate.difficulty != difficulty { continue }
+    if seen.all(other => model.distance(candidate.board, other) != 0) { seen.push(candidate.board) }
+  }
+
+  seen.size - entries.size
+}
+
+test "the unused and held-back boards are those that a slow model counts" (case: Case) {
+  (calendar, pool, chosen) = (case.calendar(), case.pool(), case.rules())
+  for forecasted in forecast(calendar, pool, chosen, monday) {
+    expect forecasted.unused == count_by_model(calendar.entries, pool, forecasted.difficulty)
+    shortage = forecasted.shortage else panic("16 puzzles don't last until the year 9999")
+    by_then = extended(calendar, pool, chosen, monday, shortage.day)
+    expect shortage.held_back == count_by_model(by_then.entries, pool, forecasted.difficulty)
   }
 }
