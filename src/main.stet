@@ -92,6 +92,9 @@ data NoCalendar {}
 fn update_calendar(path: Path, puzzles: [Puzzle], request: Request) -> Outcome {
   claim never uses files except [files.read, io.update]
   claim io.update.calls.size <= 1
+  claim if succeeds {
+    planner.keeps_entries(result.before.entries, result.after.entries)
+  }
 
   var latest: Outcome? = none
   io.update(path, found => {
@@ -124,6 +127,18 @@ fn preview(path: Path, puzzles: [Puzzle], request: Request) -> Outcome {
 fn extend(path: Path, folder: Path, request: Request) -> u8 {
   claim never uses files except [files.read, update_calendar]
   claim if request.dry_run { update_calendar never called }
+
+  // A script that runs this every night can rely on the exit code to show an empty date.
+  claim if result <= needs_attention {
+    last read_pool returned found
+      and (if request.dry_run {
+        last preview returned previewed
+          and (result == 0) == (previewed.is_full() and found.rejected.is_empty())
+      } else {
+        last update_calendar returned saved
+          and (result == 0) == (saved.is_full() and found.rejected.is_empty())
+      })
+  }
 
   pool = read_pool(folder) catch e { return stop(failed, e.unquoted()) }
   for file in pool.rejected {

@@ -4,7 +4,7 @@ import time
 import unicode
 import ./calendar { Calendar, Day }
 import ./forecast { Shortage, Supply, forecast }
-import ./planner { Rules }
+import ./planner { Rules, keeps_entries }
 import ./puzzle { Puzzle }
 import ./request { Span }
 import ./standard_form { Form, standard_form }
@@ -12,7 +12,19 @@ import ./standard_form { Form, standard_form }
 // What a run did.
 pub data Outcome { before: Calendar, after: Calendar, span: Span, rules: Rules }
 
+// Each date that the run covered has a puzzle.
+pub spec fn Outcome.is_full(self) -> Bool {
+  every day in @span.first..=@span.last { @after.entries.has(day) }
+}
+
+// The report has a line for each of these.
 fn Outcome.open_days(self) -> List<Day> {
+  claim every day: Day {
+    result.has(day) == (@span.first <= day <= @span.last and not @before.entries.has(day))
+  }
+
+  claim every at in 1..result.size { result[at - 1] < result[at] }
+
   var days = List<Day>()
   for day in @span.first..=@span.last {
     if not @before.entries.has(day) { days.push(day) }
@@ -23,7 +35,11 @@ fn Outcome.open_days(self) -> List<Day> {
 
 pub fn Outcome.added_count(self) -> Int { @after.entries.size - @before.entries.size }
 
-pub fn Outcome.empty_count(self) -> Int { @open_days().count(day => not @after.entries.has(day)) }
+pub fn Outcome.empty_count(self) -> Int {
+  claim if keeps_entries(@before.entries, @after.entries) { (result == 0) == @is_full() }
+
+  @open_days().count(day => not @after.entries.has(day))
+}
 
 pub fn Outcome.supplies(self, pool: [Puzzle]) -> List<Supply> {
   forecast(@after, pool, @rules, @span.first)
