@@ -4,6 +4,8 @@ import server/scenarios {
   CommandResult, check_all_or_nothing, check_concurrent, day, move_clock, read_file, run_command,
   start_command, write_file,
 }
+import ./model
+import ./samples { Case, monday }
 
 fn with_tool(scene: fn()) { scenarios.run(main, autostart: false, scene) }
 
@@ -276,5 +278,55 @@ test "two runs at once act as if one ran after the other" with scenarios {
       "extend cal pool --days 1",
       each("extend cal pool --days 3", "extend cal pool --days 1 --from 2027-01-11"),
     )
+  })
+}
+
+type Few = Int where 1 <= it <= 6
+
+// A run for `days` dates, and then the days until the next. A run may overlap it, or leave a gap.
+data Run { days: Few, wait: Few }
+
+test "as days pass, each run saves and reports what the slow model gives" (
+  case: Case,
+  runs: [Run; 3],
+) with scenarios {
+  with_tool(() => {
+    move_clock((time.parse("2027-01-03T12:00:00Z") else panic("that's a time")) - Clock.now())
+    write_file("cal", calendar_file.encode(case.calendar()))
+    write_file("pool/.keep", "")
+    for puzzle in case.pool() {
+      add_puzzle(puzzle.name.trim_suffix(".txt"), puzzle.difficulty, puzzle.board.rows().join("/"))
+    }
+
+    options = "--pattern {case.week.map(level => level.name).join(",")} "
+      + "--near-cells {case.near_cells} --gap-days {case.gap_days}"
+    var entries = copy case.calendar().entries, first = monday
+    for run in runs {
+      result = run_command("extend cal pool --days {run.days} {options}")
+      expected = model.filled(entries, case, first, first + run.days - 1)
+      expect calendar_file.decode(read_file("cal") else panic("there's a calendar")).entries
+        == expected
+
+      open = List.filled_by(run.days, at => first + at).filter(number => not entries.has(number))
+      empty = open.count(number => not expected.has(number))
+      lines = result.stdout.lines()
+      for at, number in open {
+        words = lines[at].words().list()
+        expect words[0] == "{time.Date.from_day_number(number)}"
+        expect words[2] == case.week[(number - monday) % 7].name
+        expect words[3] == (expected.get(number)?.name else "EMPTY")
+      }
+
+      expect lines[open.size].ends_with(": {open.size - empty} added, {empty} empty")
+      if open.first_where(number => not expected.has(number)) is some(number) {
+        expect result.stdout.contains("runs out on {time.Date.from_day_number(number)}")
+      }
+
+      expect result.exit_code == if empty == 0 { 0 } else { 1 }
+
+      entries = expected
+      first += run.wait
+      move_clock(day * run.wait)
+    }
   })
 }

@@ -1,5 +1,7 @@
-// A slow and obvious comparison of boards, from the spec's words. It calls none of the code's.
+// A slow and obvious way to compare boards and fill dates. It calls none of the code's functions.
 import ./board { Board }
+import ./calendar { Day, Entries }
+import ./samples { Case, monday }
 
 type Grid = List<List<u8>>
 
@@ -47,4 +49,24 @@ pub fn distance(a: Board, b: Board) -> Int? {
   }
 
   counts.min()
+}
+
+// Returns the entries once each open day from `first` to `last` has the first puzzle that fits it.
+pub fn filled(was: Entries, case: Case, first: Day, last: Day) -> Entries {
+  pool = case.pool()
+  var entries = copy was
+  for day in first..=last {
+    if entries.has(day) { continue }
+    chosen = pool.first_where(candidate => {
+      candidate.difficulty == case.week[(day - monday).floor_mod(7)].name
+        and entries.all((other_day, other) => {
+          cells = distance(candidate.board, other.board) else return true
+          cells > 0 and (cells > case.near_cells or (day - other_day).abs() >= case.gap_days)
+        })
+    })
+
+    if chosen is some(found) { entries[day] = found }
+  }
+
+  entries
 }

@@ -41,22 +41,9 @@ test "an empty pool fills nothing" {
 }
 
 test "the calendar is the one that a slow model makes" (case: Case) {
-  pool = case.pool()
-  var expected = copy case.calendar().entries
-  for offset in 0..14 {
-    day = monday + offset
-    if expected.has(day) { continue }
-    chosen = pool.first_where(candidate => {
-      candidate.difficulty == case.week[offset % 7].name and expected.all((other_day, other) => {
-        cells = model.distance(candidate.board, other.board) else return true
-        cells > 0 and (cells > case.near_cells or (day - other_day).abs() >= case.gap_days)
-      })
-    })
-
-    if chosen is some(found) { expected[day] = found }
-  }
-
-  expect extended(case.calendar(), pool, case.rules(), monday, monday + 13).entries == expected
+  expected = model.filled(case.calendar().entries, case, monday, monday + 13)
+  expect extended(case.calendar(), case.pool(), case.rules(), monday, monday + 13).entries
+    == expected
 }
 
 test "a run each day makes the same calendar as one long run" (case: Case) {

@@ -65,7 +65,7 @@ pub fn Case.calendar(self) -> Calendar {
 pub fn Case.pool(self) -> List<Puzzle> {
   List.filled_by(@candidates.size, at => {
     (level, sketch) = @candidates[at]
-    Puzzle { name: "{at}.txt", difficulty: level.name, board: sketch.board() }
+    Puzzle { name: "{at.zero_pad(2)}.txt", difficulty: level.name, board: sketch.board() }
   })
 }
 
