@@ -169,6 +169,15 @@ test "today is the local date" with scenarios {
   })
 }
 
+test "a date ships at midnight" with scenarios {
+  with_pool(() => {
+    (since_noon, expected) = each((12h - 1m, "01-04 ant"), (12h, "01-05 ant"))
+    move_clock(since_noon)
+    expect run_command("extend cal pool --days 1").exit_code == 0
+    expect saved() == expected
+  })
+}
+
 test "a published board is remembered after its file has changed" with scenarios {
   with_pool(() => {
     expect run_command("extend cal pool --days 1").exit_code == 0
@@ -225,10 +234,21 @@ test "the spacing options take the whole range that the README gives, and no mor
 
 test "a bad puzzle file is reported, and the rest are used" with scenarios {
   with_pool(() => {
-    add_puzzle("ant", "easy", "ab/abc")
+    (contents, reason) = each(
+      ("difficulty: easy\nab\nabc", "row 2 isn't as long as row 1"),
+      (
+        "difficulty: easy\nabc\na c",
+        "row 2 has a cell that isn't an ASCII letter, digit or symbol",
+      ),
+      ("difficulty: easy\n", "the board has no cells"),
+      ("ab\nba", "it has to begin with a line such as \"difficulty: easy\""),
+    )
+    write_file("pool/ant.txt", contents)
+    write_file("pool/ape.txt", [0xff])
     result = run_command("extend cal pool --days 1")
     expect result.exit_code == 1
-    expect result.stderr == "puzzles: skipped ant.txt: row 2 isn't as long as row 1\n"
+    expect result.stderr
+      == "puzzles: skipped ant.txt: {reason}\npuzzles: skipped ape.txt: it isn't UTF-8 text\n"
     expect saved() == "01-04 bee"
   })
 }

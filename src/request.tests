@@ -12,6 +12,7 @@ test "a run starts tomorrow, unless it's asked to start later" {
 test "dates past the year 9999 are refused" {
   expect starting("9999-12-25").span(monday).last == 2_932_896
   expect starting("9999-12-26").span(monday) fails :too_far
+  expect Request { days: 1, from: none }.span(2_932_896) fails :too_far
   expect Request { days: Int.max_value(), from: none }.span(monday) fails :too_far
 }
 
