@@ -108,7 +108,6 @@ pub fn Board.from_rows(rows: [Text]) -> Board {
   var cells = List<u8>()
   for index, row in rows {
     invariant cells.size == index * width and cells.all(cell => cell is '!'..='~')
-    invariant every at in 0..index { rows[at] == cells[at * width..(at + 1) * width] }
 
     if not row.bytes.all(cell => cell is '!'..='~') { fail BadBoard.bad_color(index + 1) }
     if row.size != width { fail BadBoard.uneven_row(index + 1) }

@@ -31,7 +31,7 @@ pub proof fn clashes_are_mutual(day: Int, a: Board, other_day: Int, b: Board, sp
   claim clashes(day, a, other_day, b, spacing) == clashes(other_day, b, day, a, spacing)
 
   forms.same_form_means_repeat(a, b)
-  forms.same_form_means_repeat(b, a)
+  forms.same_form_means_repeat(b, a)  // either way round, it's the same two forms that are equal
   nearness_is_mutual(a, b, spacing.near_cells)
 }
 
@@ -56,6 +56,8 @@ pub fn Calendar.add(edit self, day: Day, take puzzle: Puzzle) {
   claim every other: Day {
     other == day or @entries.get(other) == (old @entries).get(other)
   }
+
+  claim identical(SpecMap.of(@entries), SpecMap.of(old @entries).with_entry(day, old puzzle))
 
   @days_by_form[standard_form(puzzle.board)] = day
   @entries[day] = puzzle

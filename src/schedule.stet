@@ -84,5 +84,7 @@ pub proof fn forecast_is_on_schedule(
 
   schedule_resumes(was, now, pool, rules, first, end, first, day + 1)
   later_days_leave_day_alone(was, pool, rules, first, max(end, day + 1), day)
+
+  // Both sides come down to the schedule that ends with `day`.
   later_days_leave_day_alone(was, pool, rules, first, later_end, day)
 }

@@ -66,9 +66,10 @@ proof fn rows_settle_board(a: Board, b: Board, rows: [Text]) {
   require a.has_rows(rows), b.has_rows(rows)
   claim a == b
 
-  prove a.width == rows[0].size and b.width == rows[0].size
   prove every i in 0..a.cells.size { a.cells[i] == b.cells[i] } by {
     prove a.cells[i] == rows[i / a.width][i % a.width]
+
+    // Both boards have the cell that the rows give.
     prove b.cells[i] == rows[i / a.width][i % a.width]
   }
 }

@@ -8,8 +8,5 @@ proof fn repeats_are_used_together(a: Board, b: Board, entries: Schedule) {
   same_form_means_repeat(a, b)
   prove every _, puzzle in entries {
     if is_repeat(a, b) { is_repeat(a, puzzle.board) == is_repeat(b, puzzle.board) }
-  } by {
-    same_form_means_repeat(a, puzzle.board)
-    same_form_means_repeat(b, puzzle.board)
   }
 }
