@@ -94,6 +94,7 @@ fn update_calendar(path: Path, puzzles: [Puzzle], request: Request) -> Outcome {
   claim io.update.calls.size <= 1
   claim if succeeds {
     planner.keeps_entries(result.before.entries, result.after.entries)
+      and any today: Day { is_on_schedule(result, puzzles, request, today) }
   }
 
   var latest: Outcome? = none
@@ -120,6 +121,12 @@ fn update_calendar(path: Path, puzzles: [Puzzle], request: Request) -> Outcome {
 }
 
 fn preview(path: Path, puzzles: [Puzzle], request: Request) -> Outcome {
+  claim if succeeds {
+    last local_today returned today
+      and is_as_requested(result.before.entries, result.after.entries, puzzles, request, today)
+      and is_on_schedule(result, puzzles, request, today)
+  }
+
   contents = io.read(path) catch io.Error { reason: :missing, .. } { fail NoCalendar {} }
   plan(calendar_file.decode(contents), puzzles, request, local_today())
 }
