@@ -58,20 +58,56 @@ its `entries`. It's the only record of what has been published, so keep its old 
 10,000 boards of 10 by 10 takes a second or two.
 
 ## What's proved
-For every calendar, pool and choice of options, the calendar that a run works out keeps these rules:
-- No new entry repeats any other under a rotation, a reflection or a swap of colors.
-- No entry changes or goes, and no date up to today is filled.
-- No new entry is within the gap of a near board, before or after it. The difference is counted under
-  whichever rotation, reflection and swap of colors makes it least.
-- Each new entry is from the pool, and has its weekday's difficulty.
-- A date stays empty only if every puzzle of its difficulty would repeat a board or break the spacing.
+These hold for every calendar, pool and choice of options, in a run that finishes. It isn't proved
+that a run does finish.
 
-It's also proved that a dry run writes no file.
+**What `extend` saves,** as the bytes of the file, against the bytes that it found there:
+- No entry changes or goes, and no date up to today is filled.
+- No new entry repeats any other under a rotation, a reflection or a swap of colors.
+- No new entry is within the gap of a near board, before or after it. The difference is counted under
+  whichever rotation, reflection and swap of colors makes it least, and nearness is the same both ways.
+- Each new entry is on a date that `--from` and `--days` cover. It's the pool's first puzzle that
+  qualifies, with the difficulty that `--pattern` gives its weekday.
+- Such a date stays empty only if every puzzle of its difficulty would repeat a board or break the spacing.
+- The file reads back as the same entries.
+
+**Over many runs:**
+- `init` saves an empty calendar. One that starts empty never has a repeat, and all its near boards
+  stay the gap apart, unless a run is given a looser spacing. An imported history may already break
+  either rule.
+- Each difficulty in the pattern has a forecast. If the pool and the options stay the same, and later
+  runs leave no date out, its dates have puzzles up to the one that was forecast, and that one has none.
+
+**The rest:**
+- The count of unused boards is exact, with repeats counted once. So is that of the held-back boards,
+  which are those still unused on the date that's forecast. Each is near a board within that date's gap.
+- Of the exit codes 0 and 1, a run gives 0 just when every date that it covers has a puzzle and no
+  file was skipped.
+- The eight turns move each cell as the rotations and reflections do, on a board of any size.
+- Nothing but `init` and that one save writes a file, and a dry run writes none.
+
+## Where the proofs stop
+They start from the options as parsed, the puzzles as read and the date that the clock and the time
+zone gave. They end at the bytes that are handed over to be saved, and at the numbers that the report
+is made from. They rely on Stet's libraries for JSON, dates and files. The proofs over many runs go a
+run at a time, and suppose that nothing else edits the calendar in between.
 
 ## What's only tested
-- That the eight turns which the proofs speak of are the rotations and reflections. Repeats,
-  nearness and whole calendars are also compared with a slow model that has turns of its own.
-- Reading the options, today's date and the pool, and reading and writing the calendar's JSON.
-- The report and the exit codes, including the dates on which difficulties run out.
-- That a crash, a power cut or a failing disk leaves the old calendar or the new one, and that two
-  runs at once take turns.
+- Reading the command line, including the defaults and the options' ranges, and that the files used
+  are the ones that it names.
+- Today's date, which files make up the pool and their order, and reading a puzzle's file.
+- That valid options are accepted, and which damaged calendars are refused.
+- The report's text: its line for each empty date, its totals, the repeats that it names, and the
+  printing of the forecast. Also that it describes the calendar that was saved, and that a dry run
+  prints what the real one would.
+- The exit codes 2 and 3, and the error messages.
+- That a crash, a power cut or a failing disk leaves the old calendar or the new one, that two runs at
+  once take turns, and that `init` never replaces a file.
+
+Repeats, nearness, the counts and whole runs over several days are also compared with a slow model that
+has turns of its own, and a script publishes ten years from 10,000 puzzles with the built program.
+
+## What's checked at run time
+- A calendar is checked as it's read, and refused if it's damaged. So are the options' ranges.
+- A few indexes, one overflow and the depth of the search for near boards have guards, which stop the
+  program if they fail. `stet check -v` lists them.
