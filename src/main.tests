@@ -1,4 +1,6 @@
 // These tests run the real main on a simulated machine.
+import clock { FakeClock }
+import system { FakeDisk, FakeEnv }
 import time
 import server/scenarios {
   CommandResult, check_all_or_nothing, check_concurrent, day, move_clock, read_file, run_command,
@@ -176,6 +178,22 @@ test "a date ships at midnight" with scenarios {
     expect run_command("extend cal pool --days 1").exit_code == 0
     expect saved() == expected
   })
+}
+
+// No time passes while a scenario computes, so this sets the clock's readings by hand.
+test "a date that ships while a run is planning stays empty"
+    with Fs, Disk, FileInfo, FileControl = FakeDisk.new(),
+      Env = FakeEnv.new(),
+      Clock = FakeClock.new() {
+  midnight = time.parse("2027-01-04T00:00:00Z") else panic("that's a time")
+  Clock.ms = midnight.ms()
+  Clock.now.answer_next(midnight - 1s)
+
+  io.save("cal", calendar_file.encode(Calendar.new()))
+  ant = samples.puzzle("ant.txt", "easy", "ab")
+  outcome = update_calendar("cal", [ant], Request { days: 1, from: none })
+  expect calendar_file.decode(io.read("cal")).entries.keys() == [monday + 1]
+  expect outcome.span.first == monday + 1
 }
 
 test "a published board is remembered after its file has changed" with scenarios {
