@@ -110,6 +110,11 @@ fn update_calendar(path: Path, puzzles: [Puzzle], request: Request) -> Outcome {
         and is_on_schedule(outcome, puzzles, request, today)
     }
 
+    // That last reading of the date comes once the bytes are ready, however long they took.
+    claim if succeeds {
+      after contents_after returned _ { local_today called }
+    }
+
     contents = found else fail NoCalendar {}
     outcome = plan(calendar_file.decode(contents), puzzles, request, local_today())
     updated = contents_after(outcome, contents)
