@@ -25,8 +25,8 @@
 ## Other rules
 - Each date, in order, gets the first puzzle by file name that qualifies. No search looks for an
   order that would fill more dates.
-- A run reads today's date once, after any wait for another run. If midnight passes in the moment
-  before it saves, it may still fill the date that has just begun.
+- If midnight passes while a run waits or plans, it goes by the new date. If it passes while the file
+  itself is being written, the date that has just begun may still be filled.
 - Boards of different shapes are never near. Upper and lower case are different colors.
 - Files that repeat each other are reported, and whichever gets a date first is used, even if their
   difficulties differ. Repeats, and difficulties that aren't in the pattern, don't change the exit code.

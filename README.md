@@ -62,7 +62,8 @@ These hold for every calendar, pool and choice of options, in a run that finishe
 that a run does finish.
 
 **What `extend` saves,** as the bytes of the file, against the bytes that it found there:
-- No entry changes or goes, and no date up to today is filled.
+- No entry changes or goes, and no date up to today is filled. Today's date is read last thing
+  before the file is written.
 - No new entry repeats any other under a rotation, a reflection or a swap of colors.
 - No new entry is within the gap of a near board, before or after it. The difference is counted under
   whichever rotation, reflection and swap of colors makes it least, and nearness is the same both ways.

@@ -116,10 +116,16 @@ fn update_calendar(path: Path, puzzles: [Puzzle], request: Request) -> Outcome {
     }
 
     contents = found else fail NoCalendar {}
-    outcome = plan(calendar_file.decode(contents), puzzles, request, local_today())
-    updated = contents_after(outcome, contents)
-    latest = outcome
-    updated
+    loop {
+      today = local_today()
+      outcome = plan(calendar_file.decode(contents), puzzles, request, today)
+      updated = contents_after(outcome, contents)
+
+      // If midnight has passed meanwhile, the plan may fill a date that has now shipped.
+      if local_today() != today { continue }
+      latest = outcome
+      return updated
+    }
   })
 
   latest else panic("an update that succeeds has called its closure")
