@@ -271,6 +271,14 @@ test "a bad puzzle file is reported, and the rest are used" with scenarios {
   })
 }
 
+test "a skipped file's name can't add a line, or hide the report on a terminal" with scenarios {
+  with_pool(() => {
+    write_file("pool/a\u{1b}[8m\nb.txt", [0xff])
+    expect run_command("extend cal pool --days 1").stderr
+      == "puzzles: skipped a\u{fffd}[8m\u{fffd}b.txt: it isn't UTF-8 text\n"
+  })
+}
+
 test "a run that can't go ahead changes nothing" with scenarios {
   with_pool(() => {
     expect run_command("extend typo pool")
