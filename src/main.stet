@@ -1,6 +1,7 @@
 // The command line, and everything that changes the calendar's file.
 import cli
 import io
+import printf
 import system
 import zone
 import ./calendar { Calendar, Day, Entries }
@@ -160,7 +161,7 @@ fn extend(path: Path, folder: Path, request: Request) -> u8 {
 
   pool = read_pool(folder) catch e { return stop(failed, e.unquoted()) }
   for file in pool.rejected {
-    io.print_error("puzzles: skipped {file.name}: {file.reason}")
+    io.print_error("puzzles: skipped {printf.replace_control_chars(file.name)}: {file.reason}")
   }
 
   outcome = (if request.dry_run {
