@@ -33,7 +33,7 @@ cells from the boat upside down. It's safe to run `extend` again at any time, su
 | Option | Default | Meaning |
 |-|-|-|
 | `--days N` | 28 | How many dates to cover. Those that have a puzzle keep it |
-| `--from DATE` | tomorrow | The first of them. It's never earlier than tomorrow, in local time |
+| `--from DATE` | tomorrow | The first of them. If it's earlier than tomorrow, in local time, all `--days` count from tomorrow |
 | `--pattern LIST` | `easy,easy,medium,medium,medium,hard,hard` | The difficulties from Monday on. Any words will do |
 | `--near-cells N` | 3 | Boards that differ in at most this many cells (0 to 10) are near |
 | `--gap-days N` | 90 | Near boards are at least this many days apart (1 to 3660) |
@@ -55,11 +55,12 @@ RRRRR
 
 The calendar is JSON, with a `date`, `difficulty`, `puzzle` (the file's name) and `rows` for each of
 its `entries`. It's the only record of what has been published, so keep its old entries. A pool of
-10,000 boards of 10 by 10 takes a second or two.
+10,000 boards of 10 by 10 takes a few seconds, or about two minutes at the widest spacing.
 
 ## What's proved
 These hold for every calendar, pool and choice of options, in a run that finishes. It isn't proved
-that a run does finish.
+that a run does finish. Boards are compared whole, so a picture with an extra row of background is
+neither a repeat nor near.
 
 **What `extend` saves,** as the bytes of the file, against the bytes that it found there:
 - No entry changes or goes, and no date up to today is filled. Today's date is read last thing
@@ -77,11 +78,14 @@ that a run does finish.
   stay the gap apart, unless a run is given a looser spacing. An imported history may already break
   either rule.
 - Each difficulty in the pattern has a forecast. If the pool and the options stay the same, and later
-  runs leave no date out, its dates have puzzles up to the one that was forecast, and that one has none.
+  runs leave no date out, its dates have puzzles from the run's first date up to the one that was
+  forecast, and that one has none. The forecast says nothing of dates before `--from`.
 
 **The rest:**
-- The count of unused boards is exact, with repeats counted once. So is that of the held-back boards,
-  which are those still unused on the date that's forecast. Each is near a board within that date's gap.
+- Each difficulty's count of unused boards is exact, with its repeats counted once. A board that's in
+  the pool under two difficulties counts in both, though only one will get it.
+- The count of held-back boards is exact too. They're the ones still unused on the date that's
+  forecast, and each is near a board within that date's gap.
 - Of the exit codes 0 and 1, a run gives 0 just when every date that it covers has a puzzle and no
   file was skipped.
 - The eight turns move each cell as the rotations and reflections do, on a board of any size.
