@@ -9,6 +9,22 @@
   may refuse a puzzle that players would find new, but never lets a repeat through.
 - **When does a difficulty "run out"?** Taken as the first date of that difficulty that can't be
   filled, even if it has puzzles left that the spacing rule holds back.
+- **Should an edited file be published again?** Taken as yes: the entry keeps the old board, and the
+  edited one is a new candidate. So mending one cell of a puzzle that has a date publishes both
+  versions, the gap apart, with no warning. The alternative is to report the file and hold it back.
+- **Is a picture with a wider margin a new board?** Taken as yes, since boards of different shapes are
+  never near. So it can come the day after the original. The alternative is to crop before comparing.
+- **How strict is a puzzle's file?** Any rows of equal length make a board, and blank lines and spaces
+  around a line don't count. So a file that's cut short after a row, two boards in one file, or a
+  diagonal drawn with spaces is published as some other board. The alternative is to state the size.
+- **Should a run warn of repeats or near boards that are already in the calendar?** Taken as no, since
+  an imported history may have them and entries never change. That goes for dates still to come too.
+- **Should a run look at dates outside its span?** Taken as no, so that a calendar can start on a launch
+  date. With a later `--from`, the open dates before it aren't reported or counted in the forecast.
+- **Should a `--from` in the past shorten the span?** Taken as no. On January 7, `--from` January 1
+  with `--days 31` fills up to February 7, for good.
+- **Should a run search for the order that fills most dates?** Taken as no: each date, in order, gets
+  the first puzzle by file name that qualifies, even if that blocks a later date's only candidate.
 
 ## Rules that must always hold
 1. Players never get the same board twice, however it's rotated, mirrored or recolored.
@@ -23,20 +39,16 @@
    uses no puzzle, which shifts the rest.
 
 ## Other rules
-- Each date, in order, gets the first puzzle by file name that qualifies. No search looks for an
-  order that would fill more dates.
 - If midnight passes while a run waits or plans, it goes by the new date. If it passes while the file
   itself is being written, the date that has just begun may still be filled.
-- Boards of different shapes are never near. Upper and lower case are different colors.
+- Upper and lower case are different colors.
 - Files that repeat each other are reported, and whichever gets a date first is used, even if their
   difficulties differ. Repeats, and difficulties that aren't in the pattern, don't change the exit code.
-- Editing a file whose puzzle has a date doesn't change that entry. The edited board is a new candidate.
+- A file isn't reported as a repeat of an entry that has its own name, even if it was turned or recolored.
 - In the pool, hidden files, subfolders and names that don't end in `.txt` are ignored in silence.
 - A `.txt` that's malformed, can't be opened or links out of the pool is reported and skipped. A disk
   error stops the run, since a date can't be given out again.
-- In a puzzle file, blank lines, spaces around a line and the case of the first line don't count.
+- In a puzzle file, the case of the first line doesn't count.
 - `extend` never makes a calendar, and `init` never replaces a file.
 - A calendar that's damaged, or has a field that this program doesn't know, is refused and left alone.
-  One that already has repeats or near boards, as an imported history may, is accepted.
 - The options aren't saved. Changing them affects only the entries that are added afterward.
-- The forecast looks from the run's first date on, and the count of unused boards counts repeats once.
