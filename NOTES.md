@@ -1,30 +1,12 @@
 # Notes
 
 ## Open questions about the spec
-- **How few are "a few cells", and how many "months"?** Taken as at most 3 cells and at least 90
-  days. Both are options. The count doesn't grow with the board, so tiny boards are nearly all alike.
-- **When has a date shipped?** Taken as today or earlier, in the machine's time zone, even if the
-  date was empty. Players may fetch ahead, so a later date never changes either once it's filled.
-- **Is the background a color?** Taken as yes, so a board and its negative are the same board. That
-  may refuse a puzzle that players would find new, but never lets a repeat through.
-- **When does a difficulty "run out"?** Taken as the first date of that difficulty that can't be
-  filled, even if it has puzzles left that the spacing rule holds back.
 - **Should an edited file be published again?** Taken as yes: the entry keeps the old board, and the
   edited one is a new candidate. So mending one cell of a puzzle that has a date publishes both
   versions, the gap apart, with no warning. The alternative is to report the file and hold it back.
-- **Is a picture with a wider margin a new board?** Taken as yes, since boards of different shapes are
-  never near. So it can come the day after the original. The alternative is to crop before comparing.
 - **How strict is a puzzle's file?** Any rows of equal length make a board, and blank lines and spaces
   around a line don't count. So a file that's cut short after a row, two boards in one file, or a
   diagonal drawn with spaces is published as some other board. The alternative is to state the size.
-- **Should a run warn of repeats or near boards that are already in the calendar?** Taken as no, since
-  an imported history may have them and entries never change. That goes for dates still to come too.
-- **Should a run look at dates outside its span?** Taken as no, so that a calendar can start on a launch
-  date. With a later `--from`, the open dates before it aren't reported or counted in the forecast.
-- **Should a `--from` in the past shorten the span?** Taken as no. On January 7, `--from` January 1
-  with `--days 31` fills up to February 7, for good.
-- **Should a run search for the order that fills most dates?** Taken as no: each date, in order, gets
-  the first puzzle by file name that qualifies, even if that blocks a later date's only candidate.
 
 ## Rules that must always hold
 1. Players never get the same board twice, however it's rotated, mirrored or recolored.
@@ -39,6 +21,20 @@
    uses no puzzle, which shifts the rest.
 
 ## Other rules
+- The count of cells that makes boards near doesn't grow with the board, so tiny boards are nearly
+  all alike.
+- A date has shipped if it's today or earlier in the machine's time zone, even if it was empty.
+- The background is a color, so a board and its negative are the same board.
+- A difficulty runs out on its first date that can't be filled, even if it has puzzles left that the
+  spacing rule holds back.
+- A picture with a wider margin is a new board, so it can come the day after the original.
+- A run gives no warning of repeats or near boards that are already in the calendar, even on dates
+  still to come.
+- A run doesn't look at open dates before `--from`: they aren't filled, reported or forecast.
+- A `--from` in the past doesn't shorten the span. On January 7, `--from` January 1 with `--days 31`
+  fills up to February 7.
+- Each date, in order, gets the first puzzle by file name that qualifies, even if that blocks a later
+  date's only candidate.
 - If midnight passes while a run waits or plans, it goes by the new date. If it passes while the file
   itself is being written, the date that has just begun may still be filled.
 - Upper and lower case are different colors.
