@@ -206,6 +206,52 @@ test "a published board is remembered after its file has changed" with scenarios
   })
 }
 
+const heart = ".R.R./RRRRR/.RRR./..R.R"
+const mended_heart = ".R.R./RRRRR/.RRR./..R.."
+const star = "..Y../YYYYY/.Y.Y."
+
+// Starts with an empty pool, and a calendar that has these dates, names and pictures, in this
+// order.
+fn with_history(history: [(Str, Str, Str)], scene: fn()) {
+  with_tool(() => {
+    entries = history.map(((date, name, picture)) => {
+      rows = picture.split('/').map(row => "\"{row}\"").join(",")
+      "\{\"date\":\"{date}\",\"difficulty\":\"easy\",\"puzzle\":\"{name}.txt\",\"rows\":[{rows}]}"
+    })
+
+    write_file("cal", "\{\"entries\":[{entries.join(",")}]}")
+    write_file("pool/.keep", "")
+    scene()
+  })
+}
+
+fn changed_line(name: Str, date: Str) -> Text {
+  "puzzles: skipped {name}.txt: it has changed since it was given {date}; "
+    + "rename it to publish it as a new puzzle\n"
+}
+
+test "a file that was corrected after it got a date is skipped" with scenarios {
+  with_history([("2035-01-01", "heart", heart)], () => {
+    add_puzzle("heart", "easy", mended_heart)
+    was = read_file("cal")
+    expect run_command("extend cal pool --from 2035-04-02 --days 1") == CommandResult {
+      exit_code: 1,
+      stderr: changed_line("heart", "2035-01-01"),
+      stdout: """
+        2035-04-02 Mon  easy  EMPTY
+        2035-04-02 to 2035-04-02: 0 added, 1 empty
+
+        easy    0 unused  runs out on 2035-04-02
+        medium  0 unused  runs out on 2035-04-04
+        hard    0 unused  runs out on 2035-04-07
+
+        """,
+    }
+
+    expect read_file("cal") == was
+  })
+}
+
 test "the options set the pattern and the spacing" with scenarios {
   with_pool(() => {
     add_puzzle("ape", "easy", "babb/ccaa/bbca")
