@@ -39,6 +39,11 @@ pub spec fn is_blocked(entries: Entries, day: Int, board: Board, spacing: Spacin
   any other_day, other in entries { clashes(day, board, other_day, other.board, spacing) }
 }
 
+// A file of this name has been given a date.
+pub spec fn has_name(entries: Entries, name: Str) -> Bool {
+  any _, puzzle in entries { puzzle.name == name }
+}
+
 // A calendar that was imported may already have repeats, so nothing here rules them out. It's new
 // entries that are tested.
 pub type Calendar { pub readonly entries: Entries = Map(), days_by_form: Map<Form, Day> = Map() }

@@ -373,6 +373,48 @@ test "two runs at once act as if one ran after the other" with scenarios {
   })
 }
 
+fn write_pool(folder: Str, files: [Puzzle]) {
+  write_file("{folder}/.keep", "")
+  for file in files {
+    rows = file.board.rows().join("\n")
+    write_file("{folder}/{file.name}", "difficulty: {file.difficulty}\n{rows}\n")
+  }
+}
+
+fn options_of(case: Case) -> Text {
+  "--pattern {case.week.map(level => level.name).join(",")} "
+    + "--near-cells {case.near_cells} --gap-days {case.gap_days}"
+}
+
+test "changed files are reported, and otherwise a run goes as if they weren't there" (case: Case)
+    with scenarios {
+  with_tool(() => {
+    move_clock((time.parse("2027-01-03T12:00:00Z") else panic("that's a time")) - Clock.now())
+    var others = List<Puzzle>(), stderr = ""
+    for file in case.pool() {
+      if model.changed_since(case.calendar().entries, file) is some(number) {
+        date = time.Date.from_day_number(number)
+        stderr.add(changed_line(file.name.trim_suffix(".txt"), "{date}"))
+      } else {
+        others.push(file)
+      }
+    }
+
+    write_pool("pool", case.pool())
+    write_pool("others", others)
+    for name in ["cal", "control"] { write_file(name, calendar_file.encode(case.calendar())) }
+    control = run_command("extend control others --days 3 {options_of(case)}")
+    expect control.stderr == ""
+    expect run_command("extend cal pool --days 3 {options_of(case)}") == CommandResult {
+      exit_code: if stderr.is_empty() { control.exit_code } else { 1 },
+      stdout: control.stdout,
+      stderr,
+    }
+
+    expect read_file("cal") == read_file("control")
+  })
+}
+
 type Few = Int where 1 <= it <= 6
 
 // A run for `days` dates, and then the days until the next. A run may overlap it, or leave a gap.
@@ -385,17 +427,12 @@ test "as days pass, each run saves and reports what the slow model gives" (
   with_tool(() => {
     move_clock((time.parse("2027-01-03T12:00:00Z") else panic("that's a time")) - Clock.now())
     write_file("cal", calendar_file.encode(case.calendar()))
-    write_file("pool/.keep", "")
-    for puzzle in case.pool() {
-      add_puzzle(puzzle.name.trim_suffix(".txt"), puzzle.difficulty, puzzle.board.rows().join("/"))
-    }
-
-    options = "--pattern {case.week.map(level => level.name).join(",")} "
-      + "--near-cells {case.near_cells} --gap-days {case.gap_days}"
+    write_pool("pool", case.pool())
     var entries = copy case.calendar().entries, first = monday
     for run in runs {
-      result = run_command("extend cal pool --days {run.days} {options}")
-      expected = model.filled(entries, case, first, first + run.days - 1)
+      result = run_command("extend cal pool --days {run.days} {options_of(case)}")
+      pool = case.pool().filter(file => model.changed_since(entries, file) is none)
+      expected = model.filled(entries, pool, case, first, first + run.days - 1)
       expect calendar_file.decode(read_file("cal") else panic("there's a calendar")).entries
         == expected
 
@@ -414,7 +451,7 @@ test "as days pass, each run saves and reports what the slow model gives" (
         expect result.stdout.contains("runs out on {time.Date.from_day_number(number)}")
       }
 
-      expect result.exit_code == if empty == 0 { 0 } else { 1 }
+      expect result.exit_code == if empty == 0 and pool == case.pool() { 0 } else { 1 }
 
       entries = expected
       first += run.wait

@@ -1,6 +1,7 @@
 // A slow and obvious way to compare boards and fill dates. It calls none of the code's functions.
 import ./board { Board }
 import ./calendar { Day, Entries }
+import ./puzzle { Puzzle }
 import ./samples { Case, monday }
 
 type Grid = List<List<u8>>
@@ -51,9 +52,14 @@ pub fn distance(a: Board, b: Board) -> Int? {
   counts.min()
 }
 
+// Returns the latest day that has the file's name, unless one of those days has its board too.
+pub fn changed_since(entries: Entries, file: Puzzle) -> Day? {
+  days = entries.keys().filter(day => entries[day].name == file.name)
+  if days.any(day => distance(file.board, entries[day].board) == 0) { none } else { days.max() }
+}
+
 // Returns the entries once each open day from `first` to `last` has the first puzzle that fits it.
-pub fn filled(was: Entries, case: Case, first: Day, last: Day) -> Entries {
-  pool = case.pool()
+pub fn filled(was: Entries, pool: [Puzzle], case: Case, first: Day, last: Day) -> Entries {
   var entries = copy was
   for day in first..=last {
     if entries.has(day) { continue }

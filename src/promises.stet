@@ -1,12 +1,14 @@
 // What a run promises of the calendar that it saves, in terms of the options that it was given.
-import ./calendar { Day, Entries, Spacing, is_blocked }
+import ./calendar { Day, Entries, Spacing, has_name, is_blocked }
 import ./planner { adds_no_clash, has_no_repeats, keeps_entries, keeps_near_boards_apart }
 import ./puzzle { Puzzle }
 import ./report { Outcome }
 import ./request { Request }
 import ./schedule { forecast_is_on_schedule, scheduled }
+import ./standard_form { is_repeat, same_form_means_repeat }
 
-// Entries are kept, and each date that was asked for gets a puzzle that fits, if there is one.
+// Entries are kept, and each date that was asked for gets a puzzle that fits, if there is one. A
+// file whose name was in the calendar never fits.
 pub spec fn is_as_requested(
   was: Entries,
   now: Entries,
@@ -21,12 +23,14 @@ pub spec fn is_as_requested(
         or (day > today
           and request.covers(day, today)
           and puzzles.has(puzzle)
+          and not has_name(was, puzzle.name)
           and puzzle.difficulty == request.difficulty_on(day))
     })
     and every day: Day {
       if request.covers(day, today) and not now.has(day) {
         every puzzle in puzzles {
           puzzle.difficulty != request.difficulty_on(day)
+            or has_name(was, puzzle.name)
             or is_blocked(now, day, puzzle.board, request.spacing())
         }
       }
@@ -67,6 +71,31 @@ pub proof fn players_are_not_harmed(
       and request.gap_days >= spacing.gap_days
       and keeps_near_boards_apart(was, spacing) {
     keeps_near_boards_apart(now, spacing)
+  }
+}
+
+// No file has two dates, even with different boards.
+spec fn has_each_name_once(entries: Entries) -> Bool {
+  every day, puzzle in entries {
+    every other_day, other in entries { day == other_day or puzzle.name != other.name }
+  }
+}
+
+// Players never get two versions of one file, as long as no two files in a pool share a name.
+pub proof fn no_file_is_published_twice(
+  was: Entries,
+  now: Entries,
+  puzzles: [Puzzle],
+  request: Request,
+  today: Day,
+) {
+  require is_as_requested(was, now, puzzles, request, today)
+  require has_each_name_once(was), puzzles.all_distinct(puzzle => puzzle.name)
+  claim has_each_name_once(now)
+
+  // One run can't give a file two dates, since its board repeats itself.
+  prove every puzzle in puzzles { is_repeat(puzzle.board, puzzle.board) } by {
+    same_form_means_repeat(puzzle.board, puzzle.board)
   }
 }
 

@@ -41,22 +41,27 @@ pub fn rules(pattern: Str, near_cells: FewCells, gap_days: GapDays) -> Rules {
 pub type Level = easy | hard
 pub type Offset = Int where -3 <= it <= 16
 pub type Cells = Int where 0 <= it <= 2
+pub type FileNumber = Int where 0 <= it <= 3
 pub type Gap = Int where 1 <= it <= 9
 
 // A generated calendar, pool and rules, around `monday`. The calendar may break the rules already.
+// An entry that has a number is named like the candidate in that place, whatever their boards are.
 pub data Case {
-  published: List<(Offset, Sketch)>,
+  published: List<(Offset, FileNumber?, Sketch)>,
   candidates: List<(Level, Sketch)>,
   week: [Level; 7],
   near_cells: Cells,
   gap_days: Gap,
 } where published.size <= 5 and candidates.size <= 16
 
+fn file_name(number: Int) -> Text { "{number.zero_pad(2)}.txt" }
+
 pub fn Case.calendar(self) -> Calendar {
   var calendar = Calendar.new()
-  for (offset, sketch) in @published {
+  for (offset, number, sketch) in @published {
     if calendar.entries.has(monday + offset) { continue }
-    calendar.add(monday + offset, Puzzle { name: "old", difficulty: "easy", board: sketch.board() })
+    name = number.map(at => file_name(at)) else "old"
+    calendar.add(monday + offset, Puzzle { name, difficulty: "easy", board: sketch.board() })
   }
 
   calendar
@@ -65,7 +70,7 @@ pub fn Case.calendar(self) -> Calendar {
 pub fn Case.pool(self) -> List<Puzzle> {
   List.filled_by(@candidates.size, at => {
     (level, sketch) = @candidates[at]
-    Puzzle { name: "{at.zero_pad(2)}.txt", difficulty: level.name, board: sketch.board() }
+    Puzzle { name: file_name(at), difficulty: level.name, board: sketch.board() }
   })
 }
 
