@@ -1,9 +1,6 @@
 # Notes
 
 ## Open questions about the spec
-- **Should an edited file be published again?** Taken as yes: the entry keeps the old board, and the
-  edited one is a new candidate. So mending one cell of a puzzle that has a date publishes both
-  versions, the gap apart, with no warning. The alternative is to report the file and hold it back.
 - **How strict is a puzzle's file?** Any rows of equal length make a board, and blank lines and spaces
   around a line don't count. So a file that's cut short after a row, two boards in one file, or a
   diagonal drawn with spaces is published as some other board. The alternative is to state the size.
@@ -19,6 +16,9 @@
 7. If the pool and the options stay as they are, each difficulty runs out on the date that was given.
    That supposes that later runs leave no date out: one that ships before any run has covered it
    uses no puzzle, which shifts the rest.
+8. A run never gives a date to a file whose name is already in the calendar, even when runs overlap.
+9. A file that's skipped is always reported, and every date gets what it would get if that file
+   weren't there.
 
 ## Other rules
 - The count of cells that makes boards near doesn't grow with the board, so tiny boards are nearly
@@ -41,6 +41,9 @@
 - Files that repeat each other are reported, and whichever gets a date first is used, even if their
   difficulties differ. Repeats, and difficulties that aren't in the pattern, don't change the exit code.
 - A file isn't reported as a repeat of an entry that has its own name, even if it was turned or recolored.
+- Names are compared exactly, so `Heart.txt` is a new name beside `heart.txt`.
+- Changed files are reported after the other skipped ones, once the calendar is saved. A run that
+  fails or is killed before then leaves them for the next run to report.
 - In the pool, hidden files, subfolders and names that don't end in `.txt` are ignored in silence.
 - A `.txt` that's malformed, can't be opened or links out of the pool is reported and skipped. A disk
   error stops the run, since a date can't be given out again.

@@ -57,6 +57,14 @@ The calendar is JSON, with a `date`, `difficulty`, `puzzle` (the file's name) an
 its `entries`. It's the only record of what has been published, so keep its old entries. A pool of
 10,000 boards of 10 by 10 takes a few seconds, or about two minutes at the widest spacing.
 
+Editing a file doesn't correct its entry. If the calendar has entries with a file's name, shipped or
+not, and its board repeats none of them, the file has changed. It's then skipped, and left out of
+every count, forecast and line about repeats. Standard error gives the latest date with that name:
+
+    puzzles: skipped heart.txt: it has changed since it was given 2035-01-01; rename it to publish it as a new puzzle
+
+A file that was only rotated, mirrored, recolored or given another difficulty hasn't changed.
+
 ## What's proved
 These hold for every calendar, pool and choice of options, in a run that finishes. It isn't proved
 that a run does finish. Boards are compared whole, so a picture with an extra row of background is
@@ -66,22 +74,27 @@ neither a repeat nor near.
 - No entry changes or goes, and no date up to today is filled. Today's date is read last thing
   before the file is written.
 - No new entry repeats any other under a rotation, a reflection or a swap of colors.
+- No new entry has a name that was already in the calendar.
 - No new entry is within the gap of a near board, before or after it. The difference is counted under
   whichever rotation, reflection and swap of colors makes it least, and nearness is the same both ways.
 - Each new entry is on a date that `--from` and `--days` cover. It's the pool's first puzzle that
-  qualifies, with the difficulty that `--pattern` gives its weekday.
-- Such a date stays empty only if every puzzle of its difficulty would repeat a board or break the spacing.
+  qualifies, with the difficulty that `--pattern` gives its weekday, as if the changed files weren't there.
+- Such a date stays empty only if every puzzle of its difficulty has a name that was in the calendar,
+  would repeat a board or would break the spacing.
 - The file reads back as the same entries.
 
 **Over many runs:**
 - `init` saves an empty calendar. One that starts empty never has a repeat, and all its near boards
   stay the gap apart, unless a run is given a looser spacing. An imported history may already break
   either rule.
+- A calendar that has no name twice never gets one twice, given that a folder's files have different names.
 - Each difficulty in the pattern has a forecast. If the pool and the options stay the same, and later
   runs leave no date out, its dates have puzzles from the run's first date up to the one that was
   forecast, and that one has none. The forecast says nothing of dates before `--from`.
 
 **The rest:**
+- The files that are set aside as changed are just those that have changed. The forecast and the counts
+  are made without them.
 - Each difficulty's count of unused boards is exact, with its repeats counted once. A board that's in
   the pool under two difficulties counts in both, though only one will get it.
 - The count of held-back boards is exact too. They're the ones still unused on the date that's

@@ -3,6 +3,7 @@ import cli
 import io
 import printf
 import system
+import time
 import zone
 import ./calendar { Calendar, Day, Entries }
 import ./calendar_file { Damaged }
@@ -12,6 +13,7 @@ import ./promises { is_as_requested, is_on_schedule }
 import ./puzzle { Puzzle }
 import ./report { Outcome }
 import ./request { BadRequest, Request }
+import ./screening { screen }
 
 // Extends a daily puzzle calendar from a pool of candidates.
 type Command =
@@ -73,8 +75,9 @@ fn plan(take before: Calendar, puzzles: [Puzzle], request: Request, today: Day) 
 
   rules = request.rules()
   span = request.span(today)
-  after = planner.extended(before, puzzles, rules, span.first, span.last)
-  Outcome { before, after, span, rules }
+  pool = screen(puzzles, before.entries)
+  after = planner.extended(before, pool.candidates, rules, span.first, span.last)
+  Outcome { pool, before, after, span, rules }
 }
 
 // A run that adds nothing leaves the file as it is, however it's laid out.
@@ -152,17 +155,19 @@ fn extend(path: Path, folder: Path, request: Request) -> u8 {
     last read_pool returned found
       and (if request.dry_run {
         last preview returned previewed
-          and (result == 0) == (previewed.is_full() and found.rejected.is_empty())
+          and (result == 0)
+            == (previewed.is_full()
+              and previewed.pool.changed.is_empty()
+              and found.rejected.is_empty())
       } else {
         last update_calendar returned saved
-          and (result == 0) == (saved.is_full() and found.rejected.is_empty())
+          and (result == 0)
+            == (saved.is_full() and saved.pool.changed.is_empty() and found.rejected.is_empty())
       })
   }
 
   pool = read_pool(folder) catch e { return stop(failed, e.unquoted()) }
-  for file in pool.rejected {
-    io.print_error("puzzles: skipped {printf.replace_control_chars(file.name)}: {file.reason}")
-  }
+  for file in pool.rejected { report_skipped(file.name, file.reason) }
 
   outcome = (if request.dry_run {
     preview(path, pool.puzzles, request)
@@ -179,15 +184,28 @@ fn extend(path: Path, folder: Path, request: Request) -> u8 {
     })
   }
 
+  for file in outcome.pool.changed {
+    date = time.Date.from_day_number(file.latest_day)
+    report_skipped(
+      file.name,
+      "it has changed since it was given {date}; rename it to publish it as a new puzzle",
+    )
+  }
+
   if request.dry_run {
     io.print_error("puzzles: this is a dry run, so nothing was saved")
   }
 
-  io.write_stdout(report.whole(outcome, pool.puzzles)) catch e {
+  io.write_stdout(report.whole(outcome)) catch e {
     return stop(report_lost, "the run finished, but its report was lost: {e.unquoted()}")
   }
 
-  if outcome.empty_count() > 0 or not pool.rejected.is_empty() { needs_attention } else { 0 }
+  skipped_any = not pool.rejected.is_empty() or not outcome.pool.changed.is_empty()
+  if outcome.empty_count() > 0 or skipped_any { needs_attention } else { 0 }
+}
+
+fn report_skipped(name: Str, reason: Str) {
+  io.print_error("puzzles: skipped {printf.replace_control_chars(name)}: {reason}")
 }
 
 // Prints the message on standard error, with any control characters escaped, and returns the code.

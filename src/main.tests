@@ -201,7 +201,8 @@ test "a published board is remembered after its file has changed" with scenarios
     expect run_command("extend cal pool --days 1").exit_code == 0
     add_puzzle("ant", "hard", "a")
     add_puzzle("ape", "easy", "yzx/yzx/zxy/zxy")
-    expect run_command("extend cal pool --days 2").exit_code == 0
+    result = run_command("extend cal pool --days 2")
+    expect result.exit_code == 1 and result.stderr == changed_line("ant", "2027-01-04")
     expect saved() == "01-04 ant, 01-05 bee"
   })
 }
@@ -249,6 +250,89 @@ test "a file that was corrected after it got a date is skipped" with scenarios {
     }
 
     expect read_file("cal") == was
+  })
+}
+
+test "a dry run skips a changed file too, and gives its latest date" with scenarios {
+  history = [("2020-01-06", "heart", heart), ("2020-04-06", "heart", mended_heart)]
+  with_history(if each(true, false) { history.reversed() } else { history }, () => {
+    add_puzzle("heart", "easy", "B..BB./.BBBBB/B..BB.")
+    add_puzzle("star", "easy", star)
+    expect run_command("extend cal pool --from 2035-01-01 --days 1 --dry-run") == CommandResult {
+      exit_code: 1,
+      stderr: changed_line("heart", "2020-04-06")
+        + "puzzles: this is a dry run, so nothing was saved\n",
+      stdout: """
+        2035-01-01 Mon  easy  star.txt
+        2035-01-01 to 2035-01-01: 1 added, 0 empty
+
+        easy    0 unused  runs out on 2035-01-02
+        medium  0 unused  runs out on 2035-01-03
+        hard    0 unused  runs out on 2035-01-06
+
+        """,
+    }
+  })
+}
+
+test "under a new name, a changed board is an ordinary candidate" with scenarios {
+  with_history([("2035-01-01", "heart", heart)], () => {
+    new_name = each("new-heart", "Heart")
+    for name in ["heart", new_name] { add_puzzle(name, "easy", mended_heart) }
+    expect run_command("extend cal pool --from 2035-04-02 --days 1") == CommandResult {
+      exit_code: 1,
+      stderr: changed_line("heart", "2035-01-01"),
+      stdout: """
+        2035-04-02 Mon  easy  {new_name}.txt
+        2035-04-02 to 2035-04-02: 1 added, 0 empty
+
+        easy    0 unused  runs out on 2035-04-03
+        medium  0 unused  runs out on 2035-04-04
+        hard    0 unused  runs out on 2035-04-07
+
+        """,
+    }
+  })
+}
+
+test "a file that repeats any entry of its name hasn't changed" with scenarios {
+  with_history([("2035-01-01", "heart", heart), ("2035-04-02", "heart", mended_heart)], () => {
+    add_puzzle("heart", "hard", each("##g#/#ggg/ggg#/#ggg/g#g#", mended_heart))
+    add_puzzle("star", "easy", star)
+    expect run_command("extend cal pool --from 2035-04-02 --days 2") == CommandResult {
+      stdout: """
+        2035-04-03 Tue  easy  star.txt
+        2035-04-02 to 2035-04-03: 1 added, 0 empty
+
+        easy    0 unused  runs out on 2035-04-09
+        medium  0 unused  runs out on 2035-04-04
+        hard    0 unused  runs out on 2035-04-07
+
+        """,
+    }
+  })
+}
+
+test "a changed file is reported even if the report is lost" with scenarios {
+  with_history([("2035-01-01", "heart", heart)], () => {
+    add_puzzle("heart", "easy", mended_heart)
+    process = start_command("extend cal pool --days 1")
+    process.close_output()
+    expect process.wait_for_exit(1m) == 3
+    expect process.stderr().starts_with(changed_line("heart", "2035-01-01"))
+  })
+}
+
+// The two pools stand for one folder, before and after an edit.
+test "two runs at once can't publish two versions of a file" with scenarios {
+  with_history([], () => {
+    write_pool("pool", [samples.puzzle("heart.txt", "easy", heart)])
+    write_pool("edited", [samples.puzzle("heart.txt", "easy", mended_heart)])
+    check_concurrent(
+      "extend cal pool --from 2035-01-01 --days 1",
+      "extend cal edited --from 2035-04-02 --days 1",
+    )
+    expect saved() is "01-01 heart" | "04-02 heart"
   })
 }
 

@@ -37,22 +37,24 @@ pub spec fn is_as_requested(
     }
 }
 
-// Of the puzzles that fit a date, it gets the first. That's what a forecast counts on.
+// Of the puzzles that fit a date, it gets the first, as if the changed files weren't there. That's
+// what a forecast counts on.
 pub spec fn is_on_schedule(
   outcome: Outcome,
   puzzles: [Puzzle],
   request: Request,
   today: Day,
 ) -> Bool {
-  Outcome { before, after, span, rules } = outcome
-  rules.spacing == request.spacing()
+  Outcome { pool, before, after, span, rules } = outcome
+  pool.is_right(puzzles, before.entries)
+    and rules.spacing == request.spacing()
     and span.first <= span.last
     and (every day: Day {
       rules.difficulty_on(day) == request.difficulty_on(day)
         and (span.first <= day <= span.last) == request.covers(day, today)
     })
     and SpecMap.of(after.entries)
-      == scheduled(SpecMap.of(before.entries), puzzles, rules, span.first, span.last + 1)
+      == scheduled(SpecMap.of(before.entries), pool.candidates, rules, span.first, span.last + 1)
 }
 
 // What players must never see. A calendar starts empty, so each run carries these to the next.
@@ -115,10 +117,10 @@ pub proof fn runs_out_as_forecast(
   spec first = outcome.span.first
 
   require is_on_schedule(outcome, puzzles, request, today)
-  require SpecMap.of(later) == scheduled(was, puzzles, outcome.rules, first, end)
+  require SpecMap.of(later) == scheduled(was, outcome.pool.candidates, outcome.rules, first, end)
   require first <= day < end
 
-  claim every supply in outcome.supplies(puzzles) {
+  claim every supply in outcome.supplies() {
     if supply.difficulty == request.difficulty_on(day) {
       if supply.shortage is some(shortage) and day >= shortage.day {
         day > shortage.day or not later.has(day)
@@ -131,7 +133,7 @@ pub proof fn runs_out_as_forecast(
   forecast_is_on_schedule(
     was,
     SpecMap.of(outcome.after.entries),
-    puzzles,
+    outcome.pool.candidates,
     outcome.rules,
     first,
     outcome.span.last + 1,

@@ -5,12 +5,12 @@ import unicode
 import ./calendar { Calendar, Day }
 import ./forecast { Shortage, Supply, forecast }
 import ./planner { Rules, keeps_entries }
-import ./puzzle { Puzzle }
 import ./request { Span }
+import ./screening { Screened }
 import ./standard_form { Form, standard_form }
 
 // What a run did.
-pub data Outcome { before: Calendar, after: Calendar, span: Span, rules: Rules }
+pub data Outcome { pool: Screened, before: Calendar, after: Calendar, span: Span, rules: Rules }
 
 // Each date that the run covered has a puzzle.
 pub spec fn Outcome.is_full(self) -> Bool {
@@ -41,8 +41,8 @@ pub fn Outcome.empty_count(self) -> Int {
   @open_days().count(day => not @after.entries.has(day))
 }
 
-pub fn Outcome.supplies(self, pool: [Puzzle]) -> List<Supply> {
-  forecast(@after, pool, @rules, @span.first)
+pub fn Outcome.supplies(self) -> List<Supply> {
+  forecast(@after, @pool.candidates, @rules, @span.first)
 }
 
 const weekdays = ["Mon", "Tue", "Wed", "Thu", "Fri", "Sat", "Sun"]
@@ -63,9 +63,9 @@ fn dates(outcome: Outcome) -> Text {
 }
 
 // Names the files that can't be published: repeats, and those with a difficulty that no day has.
-fn refusals(outcome: Outcome, pool: [Puzzle]) -> Text {
+fn refusals(outcome: Outcome) -> Text {
   var text = "", first_names = Map<Form, Text>()
-  for puzzle in pool {
+  for puzzle in outcome.pool.candidates {
     reason = if outcome.after.day_of(puzzle.board) is some(day) {
       original = outcome.after.entries[day].name
       if original == puzzle.name { continue }
@@ -85,8 +85,8 @@ fn refusals(outcome: Outcome, pool: [Puzzle]) -> Text {
 }
 
 // A line for each difficulty, which says when it runs out.
-fn supplies(outcome: Outcome, pool: [Puzzle]) -> Text {
-  rows: List<List<Text>> = outcome.supplies(pool)
+fn supplies(outcome: Outcome) -> Text {
+  rows: List<List<Text>> = outcome.supplies()
     .map(supply => [supply.difficulty, "{supply.unused} unused", describe(supply.shortage)])
 
   unicode.format_table(rows, [:left, :right])
@@ -98,7 +98,7 @@ fn describe(shortage: Shortage?) -> Text {
   "runs out on {date(day)}, with {held_back} held back for spacing"
 }
 
-pub fn whole(outcome: Outcome, pool: [Puzzle]) -> Text {
-  sections = [dates(outcome), refusals(outcome, pool), supplies(outcome, pool)]
+pub fn whole(outcome: Outcome) -> Text {
+  sections = [dates(outcome), refusals(outcome), supplies(outcome)]
   sections.filter(section => not section.is_empty()).join("\n")
 }

@@ -1,0 +1,72 @@
+// Sets aside the files whose boards have changed since they were given a date. An entry is
+// permanent, so players would get both versions.
+import ./calendar { Day, Entries, has_name }
+import ./puzzle { Puzzle }
+import ./standard_form { is_repeat, same_form_means_repeat, standard_form }
+
+// Some entries have the file's name, and it repeats none of them.
+pub spec fn is_changed(file: Puzzle, entries: Entries) -> Bool {
+  has_name(entries, file.name) and every _, entry in entries {
+    entry.name != file.name or not is_repeat(file.board, entry.board)
+  }
+}
+
+// `latest_day` is the last one that has this name.
+pub data Changed { name: Text, latest_day: Day }
+
+// Both lists are in the pool's order.
+pub data Screened { candidates: List<Puzzle>, changed: List<Changed> }
+
+// Each file is in one list or the other, by whether it has changed.
+pub spec fn Screened.is_right(self, files: [Puzzle], entries: Entries) -> Bool {
+  @candidates == files.filter(file => not is_changed(file, entries))
+    and @changed.map(file => file.name)
+      == files.filter(file => is_changed(file, entries)).map(file => file.name)
+}
+
+pub fn screen(files: [Puzzle], entries: Entries) -> Screened {
+  claim result.is_right(files, entries)
+  claim every file in result.changed { is_latest(file.latest_day, file.name, entries) }
+
+  days_by_name = entries.keys().group_by(day => entries[day].name)
+  var candidates = List<Puzzle>(), changed = List<Changed>()
+  for at, file in files {
+    invariant candidates == files[..at].filter(done => not is_changed(done, entries))
+    invariant changed.map(done => done.name)
+      == files[..at].filter(done => is_changed(done, entries)).map(done => done.name)
+    invariant every done in changed { is_latest(done.latest_day, done.name, entries) }
+
+    if days_by_name.get(file.name) is some(days)
+        and changed_since(file, days, entries) is some(latest_day) {
+      changed.push(Changed { name: file.name, latest_day })
+    } else {
+      candidates.push(file)
+    }
+  }
+
+  Screened { candidates, changed }
+}
+
+// This day has the name, and no later one does.
+spec fn is_latest(day: Day, name: Str, entries: Entries) -> Bool {
+  entries.get(day) is some(latest)
+    and latest.name == name
+    and every other_day, other in entries { other.name != name or other_day <= day }
+}
+
+// Given the days that have the file's name, returns the latest of them if the file has changed.
+fn changed_since(file: Puzzle, days: [Day], entries: Entries) -> Day? {
+  proved require every day in days { entries.get(day) is some(entry) and entry.name == file.name }
+  proved require every day, entry in entries { entry.name != file.name or days.has(day) }
+  claim (result is not none) == is_changed(file, entries)
+  claim if result is some(day) { is_latest(day, file.name, entries) }
+
+  prove every _, entry in entries {
+    (standard_form(file.board) == standard_form(entry.board)) == is_repeat(file.board, entry.board)
+  } by {
+    same_form_means_repeat(file.board, entry.board)
+  }
+
+  form = standard_form(file.board)
+  if days.any(day => standard_form(entries[day].board) == form) { none } else { days.max() }
+}
