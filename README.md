@@ -90,11 +90,13 @@ neither a repeat nor near.
 - A calendar that has no name twice never gets one twice, given that a folder's files have different names.
 - Each difficulty in the pattern has a forecast. If the pool and the options stay the same, and later
   runs leave no date out, its dates have puzzles from the run's first date up to the one that was
-  forecast, and that one has none. The forecast says nothing of dates before `--from`.
+  forecast, and that one has none. The forecast says nothing of dates before `--from`. That supposes
+  that the same files count as changed, and it's proved that no run alters which do.
 
 **The rest:**
 - The files that are set aside as changed are just those that have changed. The forecast and the counts
   are made without them.
+- Unless it exits with 2, a run hands each skipped file's name to the function that prints its line.
 - Each difficulty's count of unused boards is exact, with its repeats counted once. A board that's in
   the pool under two difficulties counts in both, though only one will get it.
 - The count of held-back boards is exact too. They're the ones still unused on the date that's
@@ -118,7 +120,7 @@ run at a time, and suppose that nothing else edits the calendar in between.
 - The report's text: its line for each empty date, its totals, the repeats that it names, and the
   printing of the forecast. Also that it describes the calendar that was saved, and that a dry run
   prints what the real one would.
-- The exit codes 2 and 3, and the error messages.
+- The exit codes 2 and 3, and the text of the error messages and of the lines about skipped files.
 - That a crash, a power cut or a failing disk leaves the old calendar or the new one, that two runs at
   once take turns, and that `init` never replaces a file.
 

@@ -8,12 +8,12 @@ import zone
 import ./calendar { Calendar, Day, Entries }
 import ./calendar_file { Damaged }
 import ./planner
-import ./pool { read_pool }
+import ./pool { Rejected, read_pool }
 import ./promises { is_as_requested, is_on_schedule }
 import ./puzzle { Puzzle }
 import ./report { Outcome }
 import ./request { BadRequest, Request }
-import ./screening { screen }
+import ./screening { Changed, screen }
 
 // Extends a daily puzzle calendar from a pool of candidates.
 type Command =
@@ -166,8 +166,19 @@ fn extend(path: Path, folder: Path, request: Request) -> u8 {
       })
   }
 
+  // Unless the run fails, each file that it skips is named, even if the report is then lost.
+  claim if result != failed {
+    last read_pool returned found
+      and report_rejected(found.rejected) called
+      and (if request.dry_run {
+        last preview returned previewed and report_changed(previewed.pool.changed) called
+      } else {
+        last update_calendar returned saved and report_changed(saved.pool.changed) called
+      })
+  }
+
   pool = read_pool(folder) catch e { return stop(failed, e.unquoted()) }
-  for file in pool.rejected { report_skipped(file.name, file.reason) }
+  report_rejected(pool.rejected)
 
   outcome = (if request.dry_run {
     preview(path, pool.puzzles, request)
@@ -184,14 +195,7 @@ fn extend(path: Path, folder: Path, request: Request) -> u8 {
     })
   }
 
-  for file in outcome.pool.changed {
-    date = time.Date.from_day_number(file.latest_day)
-    report_skipped(
-      file.name,
-      "it has changed since it was given {date}; rename it to publish it as a new puzzle",
-    )
-  }
-
+  report_changed(outcome.pool.changed)
   if request.dry_run {
     io.print_error("puzzles: this is a dry run, so nothing was saved")
   }
@@ -202,6 +206,24 @@ fn extend(path: Path, folder: Path, request: Request) -> u8 {
 
   skipped_any = not pool.rejected.is_empty() or not outcome.pool.changed.is_empty()
   if outcome.empty_count() > 0 or skipped_any { needs_attention } else { 0 }
+}
+
+fn report_rejected(files: [Rejected]) {
+  claim every file in files { report_skipped(file.name, file.reason) called }
+
+  for file in files { report_skipped(file.name, file.reason) }
+}
+
+fn report_changed(files: [Changed]) {
+  claim every file in files { report_skipped(file.name, _) called }
+
+  for file in files {
+    date = time.Date.from_day_number(file.latest_day)
+    report_skipped(
+      file.name,
+      "it has changed since it was given {date}; rename it to publish it as a new puzzle",
+    )
+  }
 }
 
 fn report_skipped(name: Str, reason: Str) {

@@ -5,6 +5,7 @@ import ./puzzle { Puzzle }
 import ./report { Outcome }
 import ./request { Request }
 import ./schedule { forecast_is_on_schedule, scheduled }
+import ./screening { is_changed }
 import ./standard_form { is_repeat, same_form_means_repeat }
 
 // Entries are kept, and each date that was asked for gets a puzzle that fits, if there is one. A
@@ -98,6 +99,25 @@ pub proof fn no_file_is_published_twice(
   // One run can't give a file two dates, since its board repeats itself.
   prove every puzzle in puzzles { is_repeat(puzzle.board, puzzle.board) } by {
     same_form_means_repeat(puzzle.board, puzzle.board)
+  }
+}
+
+// A run never makes a file changed, or the reverse. So later runs with the same pool have the same
+// candidates, as a forecast supposes.
+pub proof fn later_runs_have_same_candidates(
+  was: Entries,
+  now: Entries,
+  puzzles: [Puzzle],
+  request: Request,
+  today: Day,
+) {
+  require is_as_requested(was, now, puzzles, request, today)
+  require puzzles.all_distinct(puzzle => puzzle.name)
+  claim puzzles.filter(file => not is_changed(file, now))
+    == puzzles.filter(file => not is_changed(file, was))
+
+  prove every file in puzzles { is_changed(file, now) == is_changed(file, was) } by {
+    same_form_means_repeat(file.board, file.board)
   }
 }
 
