@@ -401,6 +401,68 @@ test "a bad puzzle file is reported, and the rest are used" with scenarios {
   })
 }
 
+test "two boards in one file aren't published as one" with scenarios {
+  with_history([], () => {
+    add_puzzle("two", "easy", "RR./.R.//G.G/GGG")
+    expect run_command("extend cal pool --from 2035-01-01 --days 1") == CommandResult {
+      exit_code: 1,
+      stderr: "puzzles: skipped two.txt: row 3 follows a blank line\n",
+      stdout: """
+        2035-01-01 Mon  easy  EMPTY
+        2035-01-01 to 2035-01-01: 0 added, 1 empty
+
+        easy    0 unused  runs out on 2035-01-01
+        medium  0 unused  runs out on 2035-01-03
+        hard    0 unused  runs out on 2035-01-06
+
+        """,
+    }
+  })
+}
+
+test "a staircase that's drawn with spaces isn't published as a block" with scenarios {
+  with_history([], () => {
+    add_puzzle("stairs", "easy", "RR/ RR/  RR")
+    add_puzzle("star", "easy", star)
+    expect run_command("extend cal pool --from 2035-01-01 --days 1") == CommandResult {
+      exit_code: 1,
+      stderr: "puzzles: skipped stairs.txt: row 2 isn't indented like row 1\n",
+      stdout: """
+        2035-01-01 Mon  easy  star.txt
+        2035-01-01 to 2035-01-01: 1 added, 0 empty
+
+        easy    0 unused  runs out on 2035-01-02
+        medium  0 unused  runs out on 2035-01-03
+        hard    0 unused  runs out on 2035-01-06
+
+        """,
+    }
+  })
+}
+
+test "space around a board doesn't change it" with scenarios {
+  with_history([], () => {
+    write_file(
+      "pool/star.txt",
+      "\r\ndifficulty: easy\r\n \r\n  ..Y.. \r\n  YYYYY\r\n  .Y.Y.\t\r\n\r\n",
+    )
+    add_puzzle("twinkle", "easy", star)
+    expect run_command("extend cal pool --from 2035-01-01 --days 1") == CommandResult {
+      stdout: """
+        2035-01-01 Mon  easy  star.txt
+        2035-01-01 to 2035-01-01: 1 added, 0 empty
+
+        twinkle.txt repeats star.txt, which has 2035-01-01
+
+        easy    0 unused  runs out on 2035-01-02
+        medium  0 unused  runs out on 2035-01-03
+        hard    0 unused  runs out on 2035-01-06
+
+        """,
+    }
+  })
+}
+
 test "a skipped file's name can't add a line, or hide the report on a terminal" with scenarios {
   with_pool(() => {
     write_file("pool/a\u{1b}[8m\nb.txt", [0xff])
