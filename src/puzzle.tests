@@ -14,6 +14,59 @@ test "any board can be written as a file" (sketch: Sketch) {
   expect Puzzle.parse("a.txt", contents).board == sketch.board()
 }
 
+table Space | chars: Str {
+  nothing   | ""
+  one       | " "
+  two       | "  "
+  tab       | "\t"
+  space_tab | " \t"
+  tab_space | "\t "
+}
+
+// The space around a line. `indent` is none if it's the one that the file's other lines have.
+data Margins { blank_above: Space?, indent: Space?, trailing: Space, is_crlf: Bool }
+
+fn Margins.around(self, line: Str, usual_indent: Space) -> Text {
+  ending = if @is_crlf { "\r\n" } else { "\n" }
+  above = @blank_above.map(blank => "{blank.chars}{ending}") else ""
+  "{above}{(@indent else usual_indent).chars}{line}{@trailing.chars}{ending}"
+}
+
+fn verdict(contents: Str) -> Text {
+  read_back = Puzzle.parse("a.txt", contents) catch e { return "{e}" }
+  read_back.board.rows().join("/")
+}
+
+test "however a file is spaced, it's read only if its rows touch and line up" (
+  sketch: Sketch,
+  usual_indent: Space,
+  heading: Margins,
+  margins: [Margins; 3],
+  last_line: Margins,
+) {
+  rows = sketch.board().rows()
+  var contents = heading.around("difficulty: easy", usual_indent)
+  for at, row in rows { contents.add(margins[at].around(row, usual_indent)) }
+  contents.add(last_line.around("", usual_indent))
+
+  indents = margins.map(margin => margin.indent else usual_indent)
+  var faults = List<Text>()
+  if List.filled_by(rows.size, at => at > 0 and margins[at].blank_above is not none).find(true)
+      is some(at) {
+    faults.push("row {at + 1} follows a blank line")
+  }
+
+  if indents[..rows.size].find_where(indent => indent != indents[0]) is some(at) {
+    faults.push("row {at + 1} isn't indented like row 1")
+  }
+
+  if faults.is_empty() {
+    expect verdict(contents) == rows.join("/")
+  } else {
+    expect faults.has(verdict(contents))
+  }
+}
+
 test "a file that isn't a puzzle is refused" {
   expect Puzzle.parse("a", [0xff]) fails :not_text
   expect Puzzle.parse(
