@@ -1,9 +1,7 @@
 # Notes
 
 ## Open questions about the spec
-- **How strict is a puzzle's file?** Any rows of equal length make a board, and blank lines and spaces
-  around a line don't count. So a file that's cut short after a row, two boards in one file, or a
-  diagonal drawn with spaces is published as some other board. The alternative is to state the size.
+None.
 
 ## Rules that must always hold
 1. Players never get the same board twice, however it's rotated, mirrored or recolored.
@@ -47,7 +45,8 @@
 - In the pool, hidden files, subfolders and names that don't end in `.txt` are ignored in silence.
 - A `.txt` that's malformed, can't be opened or links out of the pool is reported and skipped. A disk
   error stops the run, since a date can't be given out again.
-- In a puzzle file, the case of the first line doesn't count.
+- In a puzzle file, the case of the first line doesn't count. A line that has only form feeds or stray
+  carriage returns, with any spaces and tabs, is blank too.
 - `extend` never makes a calendar, and `init` never replaces a file.
 - A calendar that's damaged, or has a field that this program doesn't know, is refused and left alone.
 - The options aren't saved. Changing them affects only the entries that are added afterward.

@@ -53,6 +53,13 @@ RRRRR
 .RRR.
 ```
 
+A file is skipped as malformed if a blank line lies between two rows, or if the rows don't all have
+the same spaces and tabs before them. Blank lines above or below the board, an indent that all rows
+share, spaces after a row and Windows line endings are fine.
+
+A file that's cut short after a whole row can't be told from a smaller board, and may be published as
+one. So write each file elsewhere on the same disk, and then move it into the pool.
+
 The calendar is JSON, with a `date`, `difficulty`, `puzzle` (the file's name) and `rows` for each of
 its `entries`. It's the only record of what has been published, so keep its old entries. A pool of
 10,000 boards of 10 by 10 takes a few seconds, or about two minutes at the widest spacing.

@@ -9,29 +9,59 @@ pub type Difficulty = Text
 // `name` is that of the file that it came from.
 pub data Puzzle { name: Text, difficulty: Difficulty, board: Board } where board.is_printable()
 
-pub type BadPuzzle = not_text | no_difficulty | bad_board(BadBoard)
+pub type BadPuzzle =
+  | not_text
+  | no_difficulty
+  | after_blank_line(Int)
+  | uneven_indent(Int)
+  | bad_board(BadBoard)
 
 BadPuzzle is Shown {
   fn text(self) -> LogLine {
     match self {
       :not_text => "it isn't UTF-8 text"
       :no_difficulty => "it has to begin with a line such as \"difficulty: easy\""
+      :after_blank_line(row) => "row {row} follows a blank line"
+      :uneven_indent(row) => "row {row} isn't indented like row 1"
       :bad_board(problem) => problem.text()
     }
   }
 }
 
-// Reads a line such as "difficulty: easy", and then the board's rows. Blank lines, and spaces
-// around a line, don't count.
+// Reads a line such as "difficulty: easy", and then the board's rows.
 pub fn Puzzle.parse(name: Str, contents: [u8]) -> Puzzle {
   text = contents.utf8() else fail BadPuzzle.not_text
-  lines = text.trim_prefix("\u{feff}")
-    .lines()
-    .map(line => copy line.trim())
-    .filter(line => not line.is_empty())
-  difficulty = parse_difficulty(lines.first() else "") else fail BadPuzzle.no_difficulty
-  board = Board.from_rows(lines[1..]) catch e { fail BadPuzzle.bad_board(e) }
+  lines = text.trim_prefix("\u{feff}").lines()
+  heading = lines.find_where(line => not line.trim().is_empty()) else fail BadPuzzle.no_difficulty
+  difficulty = parse_difficulty(lines[heading].trim()) else fail BadPuzzle.no_difficulty
+  rows = parse_rows(lines[heading + 1..])
+  board = Board.from_rows(rows) catch e { fail BadPuzzle.bad_board(e) }
   Puzzle { name, difficulty, board }
+}
+
+// Drops the space around the board. Space that parts or shifts its rows is refused, since dropping
+// that would make another picture.
+fn parse_rows(lines: [Str]) -> List<Text> {
+  var rows = List<Text>(), first_indent = List<u8>(), has_ended = false
+  for line in lines {
+    row = line.trim()
+    if row.is_empty() {
+      has_ended = not rows.is_empty()
+      continue
+    }
+
+    if has_ended { fail BadPuzzle.after_blank_line(rows.size + 1) }
+    if rows.is_empty() { first_indent = indent_of(line) }
+    if indent_of(line) != first_indent { fail BadPuzzle.uneven_indent(rows.size + 1) }
+    rows.push(row)
+  }
+
+  rows
+}
+
+// The spaces and tabs before the row. A stray carriage return or form feed doesn't shift it.
+fn indent_of(line: Str) -> List<u8> {
+  line.bytes[..line.size - line.trim_start().size].filter(c => c is ' ' | '\t')
 }
 
 fn parse_difficulty(line: Str) -> Difficulty? {

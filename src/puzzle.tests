@@ -4,6 +4,7 @@ test "a file has a difficulty and then rows, however an editor saved it" {
   contents = each(
     "difficulty: easy\nRRG\n.bb\n",
     "difficulty:easy\nRRG\n.bb",
+    "difficulty: easy\n\u{c}RRG\r\r\n.bb\n\u{c}\n",
     "\u{feff}Difficulty: EASY \r\n\r\n  RRG\t\r\n  .bb\r\n\r\n",
   )
   expect Puzzle.parse("a.txt", contents) == puzzle("a.txt", "easy", "RRG/.bb")
@@ -75,6 +76,9 @@ test "a file that isn't a puzzle is refused" {
   ) fails :no_difficulty
   expect Puzzle.parse("a", "difficulty: easy\n") fails :bad_board(:no_rows)
   expect Puzzle.parse("a", "difficulty: easy\nab\na") fails :bad_board(:uneven_row(2))
+  blank = each("", " \t", "\n\n", "\r\r", "\u{c}")
+  expect Puzzle.parse("a", "\ndifficulty: easy\n\nab\n{blank}\nba\n\nab") fails :after_blank_line(2)
+  expect Puzzle.parse("a", "difficulty: easy\n ab\n ba\n\tab\nba") fails :uneven_indent(3)
 }
 
 test "a damaged file is read or refused, and never panics" (position: u8, new_byte: u8?) {
