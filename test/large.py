@@ -25,10 +25,10 @@ def disguises(rows):
             yield "".join(turned).translate(str.maketrans(COLORS, "".join(palette)))
 
 
-def run(*arguments):
+def run(*arguments, exit_code=0):
     done = subprocess.run([os.environ["PROGRAM"], *arguments], capture_output=True, text=True, timeout=120)
-    assert done.returncode == 0, (done.returncode, done.stdout[-500:], done.stderr)
-    return done.stdout
+    assert done.returncode == exit_code, (done.returncode, done.stdout[-500:], done.stderr)
+    return done
 
 
 def entries():
@@ -53,7 +53,7 @@ for family in range(2000):
 run("init", "calendar.json")
 run("extend", "calendar.json", "pool", "--days", "1825", "--from", "2100-01-01")
 first_half = entries()
-report = run("extend", "calendar.json", "pool", "--days", "3650", "--from", "2100-01-01")
+report = run("extend", "calendar.json", "pool", "--days", "3650", "--from", "2100-01-01").stdout
 published = entries()
 assert len(published) == 3650 and published[:1825] == first_half
 assert report.count(" repeats ") == 2000 and report.count("runs out on") == 3
@@ -68,3 +68,15 @@ for entry in published:
     family = entry["puzzle"][:4]
     assert (date - last_date_of_family.get(family, datetime.date.min)).days >= GAP_DAYS, entry
     last_date_of_family[family] = date
+
+# Once every published file has gained a row, each is reported, and none gets another date.
+for entry in published:
+    with open(f"pool/{entry['puzzle']}", "a") as file:
+        file.write(entry["rows"][0] + "\n")
+third = run("extend", "calendar.json", "pool", "--days", "4000", "--from", "2100-01-01", exit_code=1)
+assert third.stderr.splitlines() == sorted(
+    f"puzzles: skipped {entry['puzzle']}: it has changed since it was given {entry['date']}; "
+    "rename it to publish it as a new puzzle"
+    for entry in published
+)
+assert len({entry["puzzle"] for entry in entries()}) == 4000 and entries()[:3650] == published
