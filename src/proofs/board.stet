@@ -67,9 +67,10 @@ proof fn rows_settle_board(a: Board, b: Board, rows: [Text]) {
   claim a == b
 
   prove every i in 0..a.cells.size { a.cells[i] == b.cells[i] } by {
+    // One board has the cell that the rows give.
     prove a.cells[i] == rows[i / a.width][i % a.width]
 
-    // Both boards have the cell that the rows give.
+    // So does the other.
     prove b.cells[i] == rows[i / a.width][i % a.width]
   }
 }
