@@ -7,7 +7,7 @@ None.
 1. Players never get the same board twice, however it's rotated, mirrored or recolored.
 2. A date that has shipped never changes, and nor does any entry that's in the calendar.
 3. Boards that differ in only a few cells, after any rotating, mirroring and recoloring, are months
-   apart.
+   apart. Unless the options say otherwise, that's at most 3 cells and at least 90 days.
 4. A date gets a puzzle from the pool with its weekday's difficulty, or none.
 5. A date is left empty only if no candidate qualifies, and it's then reported.
 6. A crash, or two runs at once, never damages the calendar or loses an entry.

@@ -94,11 +94,11 @@ neither a repeat nor near.
 - `init` saves an empty calendar. One that starts empty never has a repeat, and all its near boards
   stay the gap apart, unless a run is given a looser spacing. An imported history may already break
   either rule.
-- A calendar that has no name twice never gets one twice, given that a folder's files have different names.
+- A calendar that has no name twice never gets one twice.
 - Each difficulty in the pattern has a forecast. If the pool and the options stay the same, and later
   runs leave no date out, its dates have puzzles from the run's first date up to the one that was
-  forecast, and that one has none. The forecast says nothing of dates before `--from`. That supposes
-  that the same files count as changed, and it's proved that no run alters which do.
+  forecast, and that one has none. The forecast says nothing of dates before `--from`.
+- A run doesn't alter which of its pool's files count as changed, so that can't shift a forecast.
 
 **The rest:**
 - The files that are set aside as changed are just those that have changed. The forecast and the counts
@@ -117,7 +117,8 @@ neither a repeat nor near.
 They start from the options as parsed, the puzzles as read and the date that the clock and the time
 zone gave. They end at the bytes that are handed over to be saved, and at the numbers that the report
 is made from. They rely on Stet's libraries for JSON, dates and files. The proofs over many runs go a
-run at a time, and suppose that nothing else edits the calendar in between.
+run at a time, and suppose that nothing else edits the calendar in between, and that no two of a
+folder's files have the same name.
 
 ## What's only tested
 - Reading the command line, including the defaults and the options' ranges, and that the files used
@@ -131,8 +132,9 @@ run at a time, and suppose that nothing else edits the calendar in between.
 - That a crash, a power cut or a failing disk leaves the old calendar or the new one, that two runs at
   once take turns, and that `init` never replaces a file.
 
-Repeats, nearness, the counts and whole runs over several days are also compared with a slow model that
-has turns of its own, and a script publishes ten years from 10,000 puzzles with the built program.
+Repeats, nearness, changed files, the counts and whole runs over several days are also compared with a
+slow model that has turns of its own, and a script publishes ten years from 10,000 puzzles with the built
+program.
 
 ## What's checked at run time
 - A calendar is checked as it's read, and refused if it's damaged. So are the options' ranges.
