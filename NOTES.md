@@ -5,18 +5,21 @@ None.
 
 ## Rules that must always hold
 1. Players never get the same board twice, however it's rotated, mirrored or recolored.
-2. A date that has shipped never changes, and nor does any entry that's in the calendar.
+2. A date that has shipped never changes, whatever the command. `extend` never changes any entry.
 3. Boards that differ in only a few cells, after any rotating, mirroring and recoloring, are months
    apart. Unless the options say otherwise, that's at most 3 cells and at least 90 days.
-4. A date gets a puzzle from the pool with its weekday's difficulty, or none.
-5. A date is left empty only if no candidate qualifies, and it's then reported.
-6. A crash, or two runs at once, never damages the calendar or loses an entry.
+4. `extend` gives a date a puzzle from the pool with its weekday's difficulty, or none.
+5. `extend` leaves a date empty only if no candidate qualifies, and it's then reported.
+6. A crash, or two runs at once, never damages the calendar. A command makes all of its change or
+   none, and loses no entry that it doesn't report.
 7. If the pool and the options stay as they are, each difficulty runs out on the date that was given.
-   That supposes that later runs leave no date out: one that ships before any run has covered it
-   uses no puzzle, which shifts the rest.
-8. A run never gives a date to a file whose name is already in the calendar, even when runs overlap.
+   That supposes that nothing is withdrawn or placed afterward, and that later runs leave no date
+   out: one that ships before any run has covered it uses no puzzle, which shifts the rest.
+8. No command gives a name a second date, even when runs overlap. A name is free again once its
+   entry has been withdrawn or removed.
 9. A file that's skipped is always reported, and every date gets what it would get if that file
    weren't there.
+10. `extend` never gives a date to a withdrawn board, however it's rotated, mirrored or recolored.
 
 ## Other rules
 - The count of cells that makes boards near doesn't grow with the board, so tiny boards are nearly
@@ -33,8 +36,8 @@ None.
   fills up to February 7.
 - Each date, in order, gets the first puzzle by file name that qualifies, even if that blocks a later
   date's only candidate.
-- If midnight passes while a run waits or plans, it goes by the new date. If it passes while the file
-  itself is being written, the date that has just begun may still be filled.
+- If midnight passes while a command waits or plans, it goes by the new date. If it passes while the
+  file itself is being written, the date that has just begun may still be filled or changed.
 - Upper and lower case are different colors.
 - Files that repeat each other are reported, and whichever gets a date first is used, even if their
   difficulties differ. Repeats, and difficulties that aren't in the pattern, don't change the exit code.
@@ -47,6 +50,19 @@ None.
   error stops the run, since a date can't be given out again.
 - In a puzzle file, the case of the first line doesn't count. A line that has only form feeds or stray
   carriage returns, with any spaces and tabs, is blank too.
-- `extend` never makes a calendar, and `init` never replaces a file.
+- Only `init` makes a calendar, and it never replaces a file.
 - A calendar that's damaged, or has a field that this program doesn't know, is refused and left alone.
 - The options aren't saved. Changing them affects only the entries that are added afterward.
+- The list `withdrawn` is in the order of withdrawal, and can have a date or a name more than once.
+  It's left out of the file while it's empty.
+- If an imported calendar has a board on two dates, withdrawing one leaves the other in place.
+- A shipped DATE is refused before the calendar or FILE is read, so it's the error that's given even
+  if one of those is missing.
+- `place` takes a FILE of any name, even one that the pool would ignore.
+- Placing a puzzle on the date that it already has reports it as removed, and then as placed.
+- `place` prints no line for an entry that leaves `withdrawn`. If the placed entry is later removed,
+  its board is an ordinary candidate, and isn't withdrawn again.
+- `withdraw` and `place` print their lines once the calendar is saved, so one that's killed or whose
+  disk fails just then has made its change without them. If standard output is lost, they go to
+  standard error.
+- `list` exits with 0, or with 2 for a missing or malformed calendar, or 3 if its output is lost.
