@@ -42,6 +42,9 @@ cells from the boat upside down. It's safe to run `extend` again at any time, su
 It exits with 0 if all the dates have a puzzle, and with 1 if one is empty or a puzzle file was
 skipped. 2 means that the run failed, and 3 that it finished but couldn't print its report.
 
+## Editing upcoming dates
+`puzzles list CALENDAR` prints each entry after today, by date, with its own difficulty.
+
 ## The files
 A puzzle is a `.txt` file directly in the pool's folder. Each ASCII letter, digit or symbol is a
 color, and the board can be any rectangle.

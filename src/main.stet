@@ -19,6 +19,7 @@ import ./screening { Changed, screen }
 type Command =
   | init(calendar: cli.File)                             // start an empty calendar
   | extend(calendar: cli.File, pool: cli.File, Request)  // fill the next open dates
+  | list(calendar: cli.File)                             // print the entries after today
 
 Command is cli.Cli
 
@@ -92,6 +93,11 @@ fn contents_after(outcome: Outcome, contents: [u8]) -> List<u8> {
 
 data NoCalendar {}
 
+fn read_calendar(path: Path) -> Calendar {
+  contents = io.read(path) catch io.Error { reason: :missing, .. } { fail NoCalendar {} }
+  calendar_file.decode(contents)
+}
+
 // Other runs wait from the read to the save, so that two can't give out the same date or board.
 fn update_calendar(path: Path, puzzles: [Puzzle], request: Request) -> Outcome {
   claim never uses files except [files.read, io.update]
@@ -142,8 +148,7 @@ fn preview(path: Path, puzzles: [Puzzle], request: Request) -> Outcome {
       and is_on_schedule(result, puzzles, request, today)
   }
 
-  contents = io.read(path) catch io.Error { reason: :missing, .. } { fail NoCalendar {} }
-  plan(calendar_file.decode(contents), puzzles, request, local_today())
+  plan(read_calendar(path), puzzles, request, local_today())
 }
 
 fn extend(path: Path, folder: Path, request: Request) -> u8 {
@@ -185,14 +190,7 @@ fn extend(path: Path, folder: Path, request: Request) -> u8 {
   } else {
     update_calendar(path, pool.puzzles, request)
   }) catch e {
-    return stop(failed, match e {
-      NoCalendar(_) =>
-        "{path.display()}: there's no such calendar. To start one, use `puzzles init`"
-      Damaged(damage) => "{path.display()}: this isn't a valid calendar: {damage.reason}"
-      BadRequest(mistake) => "{mistake.message}"
-      zone.UnknownZone(_) => "today's date isn't known, because the time zone in TZ isn't"
-      io.Error(failure) => failure.unquoted()
-    })
+    return give_up(path, () => fail e)
   }
 
   report_changed(outcome.pool.changed)
@@ -200,9 +198,7 @@ fn extend(path: Path, folder: Path, request: Request) -> u8 {
     io.print_error("puzzles: this is a dry run, so nothing was saved")
   }
 
-  io.write_stdout(report.whole(outcome)) catch e {
-    return stop(report_lost, "the run finished, but its report was lost: {e.unquoted()}")
-  }
+  if not print_report(report.whole(outcome)) { return report_lost }
 
   skipped_any = not pool.rejected.is_empty() or not outcome.pool.changed.is_empty()
   if outcome.empty_count() > 0 or skipped_any { needs_attention } else { 0 }
@@ -230,6 +226,45 @@ fn report_skipped(name: Str, reason: Str) {
   io.print_error("puzzles: skipped {printf.replace_control_chars(name)}: {reason}")
 }
 
+fn list(path: Path) -> u8 {
+  claim never uses files except [files.read]
+
+  lines = report.upcoming(read_calendar(path).entries, local_today()) catch e {
+    return give_up(path, () => fail e)
+  }
+
+  if print_report(lines) { 0 } else { report_lost }
+}
+
+// Returns false if the report was lost, and says so on standard error.
+fn print_report(text: Str) -> Bool {
+  io.write_stdout(text) catch e {
+    _ = stop(report_lost, "the run finished, but its report was lost: {e.unquoted()}")
+    return false
+  }
+
+  true
+}
+
+// Says why a command on this calendar failed, and returns the exit code.
+fn give_up(
+  path: Path,
+  failure: fn() fails NoCalendar | Damaged | BadRequest | zone.UnknownZone | io.Error,
+) -> u8 {
+  failure() catch e {
+    _ = stop(failed, match e {
+      NoCalendar(_) =>
+        "{path.display()}: there's no such calendar. To start one, use `puzzles init`"
+      Damaged(damage) => "{path.display()}: this isn't a valid calendar: {damage.reason}"
+      BadRequest(mistake) => "{mistake.message}"
+      zone.UnknownZone(_) => "today's date isn't known, because the time zone in TZ isn't"
+      io.Error(error) => error.unquoted()
+    })
+  }
+
+  failed
+}
+
 // Prints the message on standard error, with any control characters escaped, and returns the code.
 fn stop(exit_code: u8, message: Str) -> u8 {
   io.report(exit_code, "puzzles: {system.unquoted_line(message)}")
@@ -240,5 +275,6 @@ fn main() -> u8 {
   match command {
     :init(calendar) => init(calendar.path())
     :extend(calendar, pool, request) => extend(calendar.path(), pool.path(), request)
+    :list(calendar) => list(calendar.path())
   }
 }

@@ -2,7 +2,7 @@
 import printf
 import time
 import unicode
-import ./calendar { Calendar, Day }
+import ./calendar { Calendar, Day, Entries }
 import ./forecast { Shortage, Supply, forecast }
 import ./planner { Rules, keeps_entries }
 import ./request { Span }
@@ -49,13 +49,19 @@ const weekdays = ["Mon", "Tue", "Wed", "Thu", "Fri", "Sat", "Sun"]
 
 fn date(day: Day) -> time.Date { time.Date.from_day_number(day) }
 
+fn date_row(day: Day, difficulty: Str, name: Str) -> List<Text> {
+  ["{date(day)} {weekdays[date(day).weekday() - 1]}", difficulty, name]
+}
+
 // A line for each date that was open, and the totals.
 fn dates(outcome: Outcome) -> Text {
-  rows: List<List<Text>> = outcome.open_days().map(day => [
-    "{date(day)} {weekdays[date(day).weekday() - 1]}",
-    outcome.rules.difficulty_on(day),
-    outcome.after.entries.get(day)?.name else "EMPTY",
-  ])
+  rows = outcome.open_days().map(day => {
+    date_row(
+      day,
+      outcome.rules.difficulty_on(day),
+      outcome.after.entries.get(day)?.name else "EMPTY",
+    )
+  })
 
   unicode.format_table(rows, [])
     + "{date(outcome.span.first)} to {date(outcome.span.last)}: "
@@ -101,4 +107,13 @@ fn describe(shortage: Shortage?) -> Text {
 pub fn whole(outcome: Outcome) -> Text {
   sections = [dates(outcome), refusals(outcome), supplies(outcome)]
   sections.filter(section => not section.is_empty()).join("\n")
+}
+
+// A line for each entry that hasn't shipped.
+pub fn upcoming(entries: Entries, today: Day) -> Text {
+  days = entries.keys().filter(day => day > today).sorted()
+  unicode.format_table(
+    days.map(day => date_row(day, entries[day].difficulty, entries[day].name)),
+    [],
+  )
 }
