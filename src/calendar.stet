@@ -7,6 +7,7 @@ import ./standard_form as forms { Form, is_repeat, standard_form }
 
 pub type Day = time.DayNumber
 pub type Entries = Map<Day, Puzzle>
+pub data Entry { day: Day, puzzle: Puzzle }
 
 // Up to ten years. Each day of it is looked up for each candidate.
 pub type GapDays = Int where 1 <= it <= 3660
@@ -44,17 +45,31 @@ pub spec fn has_name(entries: Entries, name: Str) -> Bool {
   any _, puzzle in entries { puzzle.name == name }
 }
 
+// The board was withdrawn, in some turn and some colors.
+pub spec fn is_withdrawn(board: Board, withdrawn: [Entry]) -> Bool {
+  any entry in withdrawn { is_repeat(board, entry.puzzle.board) }
+}
+
 // A calendar that was imported may already have repeats, so nothing here rules them out. It's new
-// entries that are tested.
-pub type Calendar { pub readonly entries: Entries = Map(), days_by_form: Map<Form, Day> = Map() }
+// entries that are tested. `withdrawn` is in the order of withdrawal, and can have a day twice.
+pub type Calendar {
+  pub readonly entries: Entries = Map(),
+  pub readonly withdrawn: List<Entry> = [],
+  days_by_form: Map<Form, Day> = Map(),
+  withdrawn_forms: Set<Form> = Set(),
+}
   claim every _, puzzle in @entries { @days_by_form.has(standard_form(puzzle.board)) }
   claim every form, day in @days_by_form {
     @entries.get(day) is some(puzzle) and standard_form(puzzle.board) == form
   }
+  claim every entry in @withdrawn { @withdrawn_forms.has(standard_form(entry.puzzle.board)) }
+  claim every form in @withdrawn_forms {
+    any entry in @withdrawn { standard_form(entry.puzzle.board) == form }
+  }
 
 pub fn Calendar.new() -> Calendar { Calendar {} }
 
-// This is the only way to change a calendar.
+// This is the only way to give a day a puzzle.
 pub fn Calendar.add(edit self, day: Day, take puzzle: Puzzle) {
   require not @entries.has(day)
   claim @entries.get(day) == old puzzle
@@ -63,9 +78,31 @@ pub fn Calendar.add(edit self, day: Day, take puzzle: Puzzle) {
   }
 
   claim identical(SpecMap.of(@entries), SpecMap.of(old @entries).with_entry(day, old puzzle))
+  claim @withdrawn == old @withdrawn
 
   @days_by_form[standard_form(puzzle.board)] = day
   @entries[day] = puzzle
+}
+
+pub fn Calendar.add_withdrawn(edit self, take entry: Entry) {
+  claim @withdrawn == old @withdrawn + [old entry] and identical(@entries, old @entries)
+
+  @withdrawn_forms.add(standard_form(entry.puzzle.board))
+  @withdrawn.push(entry)
+}
+
+pub fn Calendar.has_withdrawn(self, board: Board) -> Bool {
+  claim result == is_withdrawn(board, @withdrawn)
+
+  prove every entry in @withdrawn {
+    (standard_form(board) == standard_form(entry.puzzle.board))
+      == is_repeat(board, entry.puzzle.board)
+  } by {
+    forms.same_form_means_repeat(board, entry.puzzle.board)
+  }
+
+  // Many calendars have nothing withdrawn, and a standard form is slow to work out.
+  not @withdrawn.is_empty() and @withdrawn_forms.has(standard_form(board))
 }
 
 // Returns a day that has this board, in any turn and any colors.

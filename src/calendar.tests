@@ -26,3 +26,12 @@ test "the gap may reach past the last date" {
   calendar = calendar_with_day(2_932_896)
   expect calendar.near_day(2_932_895, board("babb/ccaa/bbcc"), spacing) == 2_932_896
 }
+
+test "a withdrawn board is known in any disguise, but has no day and holds no board back" {
+  var calendar = Calendar.new()
+  calendar.add_withdrawn(Entry { day: 1000, puzzle: puzzle("first.txt", "easy", "aabb/ccaa/bbcc") })
+  (disguised, near) = (board("yzx/yzx/zxy/zxy"), board("babb/ccaa/bbcc"))
+  expect calendar.has_withdrawn(disguised) and not calendar.has_withdrawn(near)
+  expect calendar.day_of(disguised) is none
+  expect calendar.near_day(1001, near, spacing) is none
+}

@@ -2,11 +2,13 @@
 import json { Json }
 import time
 import ./board { Board }
-import ./calendar { Calendar, Entries }
+import ./calendar { Calendar, Day, Entries, Entry }
 import ./puzzle { Difficulty, Puzzle }
 
 data SavedEntry { date: time.Date, difficulty: Difficulty, puzzle: Text, rows: List<Text> }
-data SavedCalendar { entries: List<SavedEntry> }
+
+// `withdrawn` is left out while it's empty, so that such a file is as it was before there was one.
+data SavedCalendar { entries: List<SavedEntry>, withdrawn: List<SavedEntry>? = none }
 
 SavedCalendar is Json { is_saved = true }
 
@@ -27,30 +29,69 @@ spec fn lists(saved: [SavedEntry], entries: Entries) -> Bool {
     }
 }
 
-// The file's contents are JSON for just these entries.
-pub spec fn holds(contents: [u8], entries: Entries) -> Bool {
-  opaque
-  text = json.unmarked(contents)
-  is_utf8(text) and any saved: SavedCalendar {
-    json.means_as_saved(text, saved) and lists(saved.entries, entries)
+// The two lists have the same entries, in the same order.
+spec fn lists_in_order(saved: [SavedEntry], entries: [Entry]) -> Bool {
+  saved.size == entries.size and every at, entry in entries {
+    saved[at].date.day_number() == entry.day and saved[at].stands_for(entry.puzzle)
   }
 }
 
+// The file's contents are JSON for just this calendar's entries, and its withdrawn ones.
+pub spec fn holds(contents: [u8], calendar: Calendar) -> Bool {
+  opaque
+  text = json.unmarked(contents)
+  is_utf8(text) and any saved: SavedCalendar {
+    json.means_as_saved(text, saved)
+      and lists(saved.entries, calendar.entries)
+      and lists_in_order(saved.withdrawn else [], calendar.withdrawn)
+  }
+}
+
+fn SavedEntry.of(day: Day, puzzle: Puzzle) -> SavedEntry {
+  claim result.date.day_number() == day and result.stands_for(puzzle)
+
+  SavedEntry {
+    date: time.Date.from_day_number(day),
+    difficulty: puzzle.difficulty,
+    puzzle: puzzle.name,
+    rows: puzzle.board.rows(),
+  }
+}
+
+fn SavedEntry.to_puzzle(self) -> Puzzle {
+  claim if succeeds { @stands_for(result) }
+  claim every puzzle: Puzzle {
+    if @stands_for(puzzle) { succeeds and result == puzzle }
+  }
+
+  board = Board.from_rows(@rows) catch e { fail Damaged { reason: "{@date}: {e}" } }
+  Puzzle { name: @puzzle, difficulty: @difficulty, board }
+}
+
 pub fn decode(contents: [u8]) -> Calendar {
-  claim if succeeds { holds(contents, result.entries) }
-  claim every entries: Entries {
-    if holds(contents, entries) { succeeds and result.entries == entries }
+  claim if succeeds { holds(contents, result) }
+  claim every written: Calendar {
+    if holds(contents, written) {
+      succeeds and result.entries == written.entries and result.withdrawn == written.withdrawn
+    }
   }
 
   saved = json.decode_saved<SavedCalendar>(contents) catch e { fail Damaged { reason: "{e}" } }
   var calendar = Calendar.new()
   for at, entry in saved.entries {
-    invariant lists(saved.entries[..at], calendar.entries)
+    invariant lists(saved.entries[..at], calendar.entries) and calendar.withdrawn.is_empty()
 
     day = entry.date.day_number()
     if calendar.entries.has(day) { fail Damaged { reason: "{entry.date} has two entries" } }
-    board = Board.from_rows(entry.rows) catch e { fail Damaged { reason: "{entry.date}: {e}" } }
-    calendar.add(day, Puzzle { name: entry.puzzle, difficulty: entry.difficulty, board })
+    calendar.add(day, entry.to_puzzle())
+  }
+
+  withdrawn = saved.withdrawn else []
+  for at, entry in withdrawn {
+    invariant lists(saved.entries, calendar.entries)
+    invariant lists_in_order(withdrawn[..at], calendar.withdrawn)
+
+    calendar.add_withdrawn(Entry { day: entry.date.day_number(), puzzle: entry.to_puzzle() })
   }
 
   calendar
@@ -58,20 +99,17 @@ pub fn decode(contents: [u8]) -> Calendar {
 
 // The entries go in order of date.
 pub fn encode(calendar: Calendar) -> List<u8> {
-  claim holds(result, calendar.entries)
+  claim holds(result, calendar)
 
-  var entries = calendar.entries.map((day, puzzle) => SavedEntry {
-    date: time.Date.from_day_number(day),
-    difficulty: puzzle.difficulty,
-    puzzle: puzzle.name,
-    rows: puzzle.board.rows(),
-  })
-
+  var entries = calendar.entries.map((day, puzzle) => SavedEntry.of(day, puzzle))
   entries.sort_by(entry => entry.date)
-  concat([json.pretty(json.encode(SavedCalendar { entries })), "\n"])
+  withdrawn = calendar.withdrawn.map(entry => SavedEntry.of(entry.day, entry.puzzle))
+  saved = SavedCalendar { entries, withdrawn: if withdrawn.is_empty() { none } else { withdrawn } }
+  concat([json.pretty(json.encode(saved)), "\n"])
 }
 
 // So the next run starts from just what this one saved.
 pub proof fn calendar_reads_back(calendar: Calendar) {
   claim decode(encode(calendar)).entries == calendar.entries
+  claim decode(encode(calendar)).withdrawn == calendar.withdrawn
 }

@@ -20,6 +20,25 @@ test "a calendar reads back, in order of date" (case: Case) {
   read_back = decode(encode(case.calendar()))
   expect read_back.entries == case.calendar().entries
   expect read_back.entries.keys().is_sorted()
+  expect read_back.withdrawn == case.calendar().withdrawn
+}
+
+fn file_with_withdrawn(entries: Str) -> Text {
+  "\{\"entries\":[{entry}],\"withdrawn\":[{entries}]}"
+}
+
+test "withdrawn entries are saved like the others, and may share a date" {
+  contents = file_with_withdrawn("{entry},{entry}")
+  calendar = decode(contents)
+  withdrawn = Entry { day: monday, puzzle: puzzle("a.txt", "easy", `ab/"\`) }
+  expect calendar.withdrawn == [withdrawn, withdrawn]
+  expect encode(calendar).filter(c => not c.is_space()) == contents.bytes
+  expect decode(file_with_withdrawn("")).withdrawn.is_empty()
+}
+
+test "a damaged withdrawn entry is refused too" {
+  (part, damage) = each(("ab", "abc"), ("01-04", "02-30"), (`"rows"`, `"note":1,"rows"`))
+  expect decode(file_with_withdrawn(entry.replace(part, damage))) fails Damaged { .. }
 }
 
 test "a calendar that already has a repeat can be read" {

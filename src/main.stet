@@ -5,7 +5,7 @@ import printf
 import system
 import time
 import zone
-import ./calendar { Calendar, Day, Entries }
+import ./calendar { Calendar, Day }
 import ./calendar_file { Damaged }
 import ./planner
 import ./pool { Rejected, read_pool }
@@ -28,8 +28,8 @@ claim never uses files except [files.read, io.save_new, update_calendar]
 
 // A new calendar is empty.
 claim before io.save_new(_, contents, _) {
-  any entries: Entries {
-    entries.is_empty() and calendar_file.holds(contents, entries)
+  any empty: Calendar {
+    empty.entries.is_empty() and empty.withdrawn.is_empty() and calendar_file.holds(contents, empty)
   }
 }
 
@@ -70,6 +70,7 @@ fn plan(take before: Calendar, puzzles: [Puzzle], request: Request, today: Day) 
 
   claim if succeeds {
     identical(result.before, before)
+      and result.after.withdrawn == before.withdrawn
       and is_as_requested(before.entries, result.after.entries, puzzles, request, today)
       and is_on_schedule(result, puzzles, request, today)
   }
@@ -83,9 +84,10 @@ fn plan(take before: Calendar, puzzles: [Puzzle], request: Request, today: Day) 
 
 // A run that adds nothing leaves the file as it is, however it's laid out.
 fn contents_after(outcome: Outcome, contents: [u8]) -> List<u8> {
-  proved require calendar_file.holds(contents, outcome.before.entries)
+  proved require calendar_file.holds(contents, outcome.before)
   proved require planner.keeps_entries(outcome.before.entries, outcome.after.entries)
-  claim calendar_file.holds(result, outcome.after.entries)
+  proved require outcome.after.withdrawn == outcome.before.withdrawn
+  claim calendar_file.holds(result, outcome.after)
 
   proof pigeonhole(outcome.before.entries.keys(), day => day, outcome.after.entries.keys())
   if outcome.added_count() == 0 { copy contents } else { calendar_file.encode(outcome.after) }
@@ -114,8 +116,8 @@ fn update_calendar(path: Path, puzzles: [Puzzle], request: Request) -> Outcome {
       found is some(contents)
         and last local_today returned today
         and latest is some(outcome)
-        and calendar_file.holds(contents, outcome.before.entries)
-        and calendar_file.holds(result, outcome.after.entries)
+        and calendar_file.holds(contents, outcome.before)
+        and calendar_file.holds(result, outcome.after)
         and is_as_requested(outcome.before.entries, outcome.after.entries, puzzles, request, today)
         and is_on_schedule(outcome, puzzles, request, today)
     }

@@ -91,6 +91,7 @@ fn Planner.choose(edit self, day: Day) -> Int? {
 pub fn Planner.fill(edit self, day: Day) {
   require day == @next_day
   claim @next_day == day + 1 and @pool == old @pool and @rules == old @rules
+  claim @calendar.withdrawn == (old @calendar).withdrawn
   claim every other: Day {
     (other == day and not (old @calendar).entries.has(day))
       or @calendar.entries.get(other) == (old @calendar).entries.get(other)
@@ -149,7 +150,7 @@ pub spec fn adds_no_clash(was: Entries, now: Entries, spacing: Spacing) -> Bool 
 
 // Returns the calendar with its open days from `first` to `last` filled, where they can be.
 pub fn extended(was: Calendar, pool: [Puzzle], rules: Rules, first: Day, last: Day) -> Calendar {
-  claim keeps_entries(was.entries, result.entries)
+  claim keeps_entries(was.entries, result.entries) and result.withdrawn == was.withdrawn
   claim adds_only_as_asked(was.entries, result.entries, pool, rules, first, last)
   claim adds_no_clash(was.entries, result.entries, rules.spacing)
   claim every day in first..=last {
@@ -169,6 +170,7 @@ pub fn extended(was: Calendar, pool: [Puzzle], rules: Rules, first: Day, last: D
       scheduled(SpecMap.of(was.entries), pool, rules, first, day),
     )
     invariant keeps_entries(was.entries, planner.calendar.entries)
+    invariant planner.calendar.withdrawn == was.withdrawn
     invariant adds_only_as_asked(was.entries, planner.calendar.entries, pool, rules, first, day - 1)
     invariant adds_no_clash(was.entries, planner.calendar.entries, rules.spacing)
     invariant every done in first..day {

@@ -1,6 +1,6 @@
 // Boards, calendars and rules for the tests of every module.
 import ./board { Board }
-import ./calendar { Calendar, GapDays, Spacing }
+import ./calendar { Calendar, Entry, GapDays, Spacing }
 import ./likeness { FewCells }
 import ./planner { Rules }
 import ./puzzle { Difficulty, Puzzle }
@@ -48,11 +48,12 @@ pub type Gap = Int where 1 <= it <= 9
 // An entry that has a number is named like the candidate in that place, whatever their boards are.
 pub data Case {
   published: List<(Offset, FileNumber?, Sketch)>,
+  withdrawn: List<(Offset, FileNumber, Sketch)>,
   candidates: List<(Level, Sketch)>,
   week: [Level; 7],
   near_cells: Cells,
   gap_days: Gap,
-} where published.size <= 5 and candidates.size <= 16
+} where published.size <= 5 and withdrawn.size <= 3 and candidates.size <= 16
 
 fn file_name(number: Int) -> Text { "{number.zero_pad(2)}.txt" }
 
@@ -62,6 +63,11 @@ pub fn Case.calendar(self) -> Calendar {
     if calendar.entries.has(monday + offset) { continue }
     name = number.map(at => file_name(at)) else "old"
     calendar.add(monday + offset, Puzzle { name, difficulty: "easy", board: sketch.board() })
+  }
+
+  for (offset, number, sketch) in @withdrawn {
+    withdrawn = Puzzle { name: file_name(number), difficulty: "hard", board: sketch.board() }
+    calendar.add_withdrawn(Entry { day: monday + offset, puzzle: withdrawn })
   }
 
   calendar
