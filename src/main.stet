@@ -70,14 +70,13 @@ fn plan(take before: Calendar, puzzles: [Puzzle], request: Request, today: Day) 
 
   claim if succeeds {
     identical(result.before, before)
-      and result.after.withdrawn == before.withdrawn
-      and is_as_requested(before.entries, result.after.entries, puzzles, request, today)
+      and is_as_requested(before, result.after, puzzles, request, today)
       and is_on_schedule(result, puzzles, request, today)
   }
 
   rules = request.rules()
   span = request.span(today)
-  pool = screen(puzzles, before.entries)
+  pool = screen(puzzles, before)
   after = planner.extended(before, pool.candidates, rules, span.first, span.last)
   Outcome { pool, before, after, span, rules }
 }
@@ -118,7 +117,7 @@ fn update_calendar(path: Path, puzzles: [Puzzle], request: Request) -> Outcome {
         and latest is some(outcome)
         and calendar_file.holds(contents, outcome.before)
         and calendar_file.holds(result, outcome.after)
-        and is_as_requested(outcome.before.entries, outcome.after.entries, puzzles, request, today)
+        and is_as_requested(outcome.before, outcome.after, puzzles, request, today)
         and is_on_schedule(outcome, puzzles, request, today)
     }
 
@@ -146,7 +145,7 @@ fn update_calendar(path: Path, puzzles: [Puzzle], request: Request) -> Outcome {
 fn preview(path: Path, puzzles: [Puzzle], request: Request) -> Outcome {
   claim if succeeds {
     last local_today returned today
-      and is_as_requested(result.before.entries, result.after.entries, puzzles, request, today)
+      and is_as_requested(result.before, result.after, puzzles, request, today)
       and is_on_schedule(result, puzzles, request, today)
   }
 

@@ -44,10 +44,13 @@ fn add_puzzle(name: Str, difficulty: Str, picture: Str) {
   write_file("pool/{name}.txt", "difficulty: {difficulty}\n{picture.replace("/", "\n")}\n")
 }
 
+fn saved_calendar() -> Calendar {
+  calendar_file.decode(read_file("cal") else panic("there's a calendar"))
+}
+
 // Lists what the calendar's file holds, as in "01-04 ant".
 fn saved() -> Text {
-  calendar = calendar_file.decode(read_file("cal") else panic("there's a calendar"))
-  calendar.entries
+  saved_calendar().entries
     .map((number, puzzle) => {
       "{"{time.Date.from_day_number(number)}"[5..]} {puzzle.name.trim_suffix(".txt")}"
     })
@@ -215,15 +218,30 @@ const star = "..Y../YYYYY/.Y.Y."
 // order.
 fn with_history(history: [(Str, Str, Str)], scene: fn()) {
   with_tool(() => {
-    entries = history.map(((date, name, picture)) => {
-      rows = picture.split('/').map(row => "\"{row}\"").join(",")
-      "\{\"date\":\"{date}\",\"difficulty\":\"easy\",\"puzzle\":\"{name}.txt\",\"rows\":[{rows}]}"
-    })
-
-    write_file("cal", "\{\"entries\":[{entries.join(",")}]}")
+    write_file("cal", "\{\"entries\":{entries_json(history)}}")
     write_file("pool/.keep", "")
     scene()
   })
+}
+
+// The same, for a calendar that has withdrawn entries too.
+fn with_withdrawn(history: [(Str, Str, Str)], withdrawn: [(Str, Str, Str)], scene: fn()) {
+  with_history([], () => {
+    write_file(
+      "cal",
+      "\{\"entries\":{entries_json(history)},\"withdrawn\":{entries_json(withdrawn)}}",
+    )
+    scene()
+  })
+}
+
+fn entries_json(history: [(Str, Str, Str)]) -> Text {
+  entries = history.map(((date, name, picture)) => {
+    rows = picture.split('/').map(row => "\"{row}\"").join(",")
+    "\{\"date\":\"{date}\",\"difficulty\":\"easy\",\"puzzle\":\"{name}.txt\",\"rows\":[{rows}]}"
+  })
+
+  "[{entries.join(",")}]"
 }
 
 fn changed_line(name: Str, date: Str) -> Text {
@@ -574,13 +592,14 @@ test "as days pass, each run saves and reports what the slow model gives" (
     move_clock((time.parse("2027-01-03T12:00:00Z") else panic("that's a time")) - Clock.now())
     write_file("cal", calendar_file.encode(case.calendar()))
     write_pool("pool", case.pool())
+    withdrawn = case.calendar().withdrawn
     var entries = copy case.calendar().entries, first = monday
     for run in runs {
       result = run_command("extend cal pool --days {run.days} {options_of(case)}")
       pool = case.pool().filter(file => model.changed_since(entries, file) is none)
-      expected = model.filled(entries, pool, case, first, first + run.days - 1)
-      expect calendar_file.decode(read_file("cal") else panic("there's a calendar")).entries
-        == expected
+      candidates = pool.filter(file => not model.is_withdrawn(withdrawn, file))
+      expected = model.filled(entries, candidates, case, first, first + run.days - 1)
+      expect saved_calendar().entries == expected and saved_calendar().withdrawn == withdrawn
 
       open = List.filled_by(run.days, at => first + at).filter(number => not entries.has(number))
       empty = open.count(number => not expected.has(number))
@@ -637,5 +656,70 @@ test "list fails as extend does" with scenarios {
     for name in ["damaged", "typo"] {
       expect run_command("list {name}") == run_command("extend {name} pool")
     }
+  })
+}
+
+const turned_heart = "##g#/#ggg/ggg#/#ggg/g#g#"
+
+test "a withdrawn board gets no date, and one line among the repeats" with scenarios {
+  with_withdrawn([], [("2035-01-01", "heart", heart)], () => {
+    add_puzzle("heart", "easy", heart)
+    add_puzzle("love", each("easy", "hard", "esay"), turned_heart)
+    for name in ["astra", "lone", "star"] { add_puzzle(name, "easy", star) }
+    expect run_command("extend cal pool --from 2035-01-01 --days 1") == CommandResult {
+      stdout: """
+        2035-01-01 Mon  easy  astra.txt
+        2035-01-01 to 2035-01-01: 1 added, 0 empty
+
+        heart.txt has a board that was withdrawn
+        lone.txt repeats astra.txt, which has 2035-01-01
+        love.txt has a board that was withdrawn
+        star.txt repeats astra.txt, which has 2035-01-01
+
+        easy    0 unused  runs out on 2035-01-02
+        medium  0 unused  runs out on 2035-01-03
+        hard    0 unused  runs out on 2035-01-06
+
+        """,
+    }
+  })
+}
+
+test "a withdrawn board that's changed, or repeats an entry, is treated as that" with scenarios {
+  history = [("2020-01-06", "heart", heart), ("2020-01-07", "boat", "ab")]
+  with_withdrawn(history, [("2035-01-01", "love", heart), ("2035-01-02", "star", star)], () => {
+    for name in ["heart", "love"] { add_puzzle(name, "easy", heart) }
+    add_puzzle("boat", "easy", star)
+    result = run_command("extend cal pool --from 2035-01-01 --days 1")
+    expect result.stderr == changed_line("boat", "2020-01-07")
+    expect result.stdout.split_text("\n\n").get(1)
+      == "love.txt repeats heart.txt, which has 2020-01-06"
+  })
+}
+
+test "but for its line, a run goes as if a withdrawn file weren't there" (case: Case)
+    with scenarios {
+  with_tool(() => {
+    move_clock((time.parse("2027-01-03T12:00:00Z") else panic("that's a time")) - Clock.now())
+    calendar = case.calendar()
+    withdrawn = case.pool().filter(file => {
+      model.is_withdrawn(calendar.withdrawn, file)
+        and model.changed_since(calendar.entries, file) is none
+        and calendar.entries.all((_, entry) => model.distance(file.board, entry.board) != 0)
+    })
+
+    write_pool("pool", case.pool())
+    write_pool("others", case.pool().filter(file => not withdrawn.has(file)))
+    write_file("cal", calendar_file.encode(calendar))
+    write_file("control", calendar_file.encode(Case { ..case, withdrawn: [] }.calendar()))
+    control = run_command("extend control others --days 3 {options_of(case)}")
+    result = run_command("extend cal pool --days 3 {options_of(case)}")
+    expect result.exit_code == control.exit_code and result.stderr == control.stderr
+
+    own_lines = withdrawn.map(file => "{file.name} has a board that was withdrawn")
+    lines = result.stdout.lines().filter(line => not line.is_empty())
+    expect lines.filter(line => own_lines.has(line)).join("\n") == own_lines.join("\n")
+    expect lines.filter(line => not own_lines.has(line))
+      == control.stdout.lines().filter(line => not line.is_empty())
   })
 }

@@ -1,6 +1,6 @@
 // A slow and obvious way to compare boards and fill dates. It calls none of the code's functions.
 import ./board { Board }
-import ./calendar { Day, Entries }
+import ./calendar { Day, Entries, Entry }
 import ./puzzle { Puzzle }
 import ./samples { Case, monday }
 
@@ -56,6 +56,10 @@ pub fn distance(a: Board, b: Board) -> Int? {
 pub fn changed_since(entries: Entries, file: Puzzle) -> Day? {
   days = entries.keys().filter(day => entries[day].name == file.name)
   if days.any(day => distance(file.board, entries[day].board) == 0) { none } else { days.max() }
+}
+
+pub fn is_withdrawn(withdrawn: [Entry], file: Puzzle) -> Bool {
+  withdrawn.any(entry => distance(file.board, entry.puzzle.board) == 0)
 }
 
 // Returns the entries once each open day from `first` to `last` has the first puzzle that fits it.

@@ -1,5 +1,5 @@
 // What a run promises of the calendar that it saves, in terms of the options that it was given.
-import ./calendar { Day, Entries, Spacing, has_name, is_blocked }
+import ./calendar { Calendar, Day, Entries, Spacing, has_name, is_blocked, is_withdrawn }
 import ./planner { adds_no_clash, has_no_repeats, keeps_entries, keeps_near_boards_apart }
 import ./puzzle { Puzzle }
 import ./report { Outcome }
@@ -9,15 +9,17 @@ import ./screening { is_changed }
 import ./standard_form { is_repeat, same_form_means_repeat }
 
 // Entries are kept, and each date that was asked for gets a puzzle that fits, if there is one. A
-// file whose name was in the calendar never fits.
+// file never fits if an entry had its name, or if its board was withdrawn.
 pub spec fn is_as_requested(
-  was: Entries,
-  now: Entries,
+  before: Calendar,
+  after: Calendar,
   puzzles: [Puzzle],
   request: Request,
   today: Day,
 ) -> Bool {
+  (was, now) = (before.entries, after.entries)
   keeps_entries(was, now)
+    and after.withdrawn == before.withdrawn
     and adds_no_clash(was, now, request.spacing())
     and (every day, puzzle in now {
       was.has(day)
@@ -25,6 +27,7 @@ pub spec fn is_as_requested(
           and request.covers(day, today)
           and puzzles.has(puzzle)
           and not has_name(was, puzzle.name)
+          and not is_withdrawn(puzzle.board, before.withdrawn)
           and puzzle.difficulty == request.difficulty_on(day))
     })
     and every day: Day {
@@ -32,14 +35,15 @@ pub spec fn is_as_requested(
         every puzzle in puzzles {
           puzzle.difficulty != request.difficulty_on(day)
             or has_name(was, puzzle.name)
+            or is_withdrawn(puzzle.board, before.withdrawn)
             or is_blocked(now, day, puzzle.board, request.spacing())
         }
       }
     }
 }
 
-// Of the puzzles that fit a date, it gets the first, as if the changed files weren't there. That's
-// what a forecast counts on.
+// Of the puzzles that fit a date, it gets the first, as if the changed and withdrawn files
+// weren't there. That's what a forecast counts on.
 pub spec fn is_on_schedule(
   outcome: Outcome,
   puzzles: [Puzzle],
@@ -47,7 +51,7 @@ pub spec fn is_on_schedule(
   today: Day,
 ) -> Bool {
   Outcome { pool, before, after, span, rules } = outcome
-  pool.is_right(puzzles, before.entries)
+  pool.is_right(puzzles, before)
     and rules.spacing == request.spacing()
     and span.first <= span.last
     and (every day: Day {
@@ -60,14 +64,18 @@ pub spec fn is_on_schedule(
 
 // What players must never see. A calendar starts empty, so each run carries these to the next.
 pub proof fn players_are_not_harmed(
-  was: Entries,
-  now: Entries,
+  before: Calendar,
+  after: Calendar,
   puzzles: [Puzzle],
   request: Request,
   today: Day,
   spacing: Spacing,
 ) {
-  require is_as_requested(was, now, puzzles, request, today)
+  spec was = before.entries
+  spec now = after.entries
+
+  require is_as_requested(before, after, puzzles, request, today)
+
   claim every day: Day { day > today or now.get(day) == was.get(day) }
   claim if has_no_repeats(was) { has_no_repeats(now) }
   claim if request.near_cells >= spacing.near_cells
@@ -86,14 +94,18 @@ spec fn has_each_name_once(entries: Entries) -> Bool {
 
 // Players never get two versions of one file, as long as no two files in a pool share a name.
 pub proof fn no_file_is_published_twice(
-  was: Entries,
-  now: Entries,
+  before: Calendar,
+  after: Calendar,
   puzzles: [Puzzle],
   request: Request,
   today: Day,
 ) {
-  require is_as_requested(was, now, puzzles, request, today)
+  spec was = before.entries
+  spec now = after.entries
+
+  require is_as_requested(before, after, puzzles, request, today)
   require has_each_name_once(was), puzzles.all_distinct(puzzle => puzzle.name)
+
   claim has_each_name_once(now)
 
   // One run can't give a file two dates, since its board repeats itself.
@@ -102,19 +114,24 @@ pub proof fn no_file_is_published_twice(
   }
 }
 
-// A run never makes a file changed, or the reverse. So later runs with the same pool have the same
-// candidates, as a forecast supposes.
+// A run never makes a file changed or withdrawn, or the reverse. So later runs with the same pool
+// have the same candidates, as a forecast supposes.
 pub proof fn later_runs_have_same_candidates(
-  was: Entries,
-  now: Entries,
+  before: Calendar,
+  after: Calendar,
   puzzles: [Puzzle],
   request: Request,
   today: Day,
 ) {
-  require is_as_requested(was, now, puzzles, request, today)
+  spec was = before.entries
+  spec now = after.entries
+
+  require is_as_requested(before, after, puzzles, request, today)
   require puzzles.all_distinct(puzzle => puzzle.name)
+
   claim puzzles.filter(file => not is_changed(file, now))
     == puzzles.filter(file => not is_changed(file, was))
+  claim after.withdrawn == before.withdrawn
 
   prove every file in puzzles { is_changed(file, now) == is_changed(file, was) } by {
     same_form_means_repeat(file.board, file.board)

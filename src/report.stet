@@ -68,14 +68,17 @@ fn dates(outcome: Outcome) -> Text {
     + "{outcome.added_count()} added, {outcome.empty_count()} empty\n"
 }
 
-// Names the files that can't be published: repeats, and those with a difficulty that no day has.
+// Names the files that can't be published: repeats, withdrawn boards, and those with a difficulty
+// that no day has.
 fn refusals(outcome: Outcome) -> Text {
   var text = "", first_names = Map<Form, Text>()
-  for puzzle in outcome.pool.candidates {
+  for puzzle in outcome.pool.unchanged {
     reason = if outcome.after.day_of(puzzle.board) is some(day) {
       original = outcome.after.entries[day].name
       if original == puzzle.name { continue }
       "repeats {original}, which has {date(day)}"
+    } else if outcome.after.has_withdrawn(puzzle.board) {
+      "has a board that was withdrawn"
     } else if not outcome.rules.pattern.has(puzzle.difficulty) {
       "has the difficulty {puzzle.difficulty}, which isn't in the pattern"
     } else {

@@ -1,6 +1,6 @@
-// Sets aside the files whose boards have changed since they were given a date. An entry is
-// permanent, so players would get both versions.
-import ./calendar { Day, Entries, has_name }
+// Sets aside the files whose boards were withdrawn, and those that have changed since they were
+// given a date. `extend` keeps that entry, so players would get both versions.
+import ./calendar { Calendar, Day, Entries, has_name, is_withdrawn }
 import ./puzzle { Puzzle }
 import ./standard_form { is_repeat, same_form_means_repeat, standard_form }
 
@@ -14,24 +14,27 @@ pub spec fn is_changed(file: Puzzle, entries: Entries) -> Bool {
 // `latest_day` is the last one that has this name.
 pub data Changed { name: Text, latest_day: Day }
 
-// Both lists are in the pool's order.
-pub data Screened { candidates: List<Puzzle>, changed: List<Changed> }
+// All three lists are in the pool's order.
+pub data Screened { changed: List<Changed>, unchanged: List<Puzzle>, candidates: List<Puzzle> }
 
-// Each file is in one list or the other, by whether it has changed.
-pub spec fn Screened.is_right(self, files: [Puzzle], entries: Entries) -> Bool {
-  @candidates == files.filter(file => not is_changed(file, entries))
+// Each file is changed or unchanged, and an unchanged one is a candidate unless it's withdrawn.
+pub spec fn Screened.is_right(self, files: [Puzzle], calendar: Calendar) -> Bool {
+  entries = calendar.entries
+  @unchanged == files.filter(file => not is_changed(file, entries))
+    and @candidates == @unchanged.filter(file => not is_withdrawn(file.board, calendar.withdrawn))
     and @changed.map(file => file.name)
       == files.filter(file => is_changed(file, entries)).map(file => file.name)
 }
 
-pub fn screen(files: [Puzzle], entries: Entries) -> Screened {
-  claim result.is_right(files, entries)
-  claim every file in result.changed { is_latest(file.latest_day, file.name, entries) }
+pub fn screen(files: [Puzzle], calendar: Calendar) -> Screened {
+  claim result.is_right(files, calendar)
+  claim every file in result.changed { is_latest(file.latest_day, file.name, calendar.entries) }
 
+  entries = calendar.entries
   days_by_name = entries.keys().group_by(day => entries[day].name)
-  var candidates = List<Puzzle>(), changed = List<Changed>()
+  var unchanged = List<Puzzle>(), changed = List<Changed>()
   for at, file in files {
-    invariant candidates == files[..at].filter(done => not is_changed(done, entries))
+    invariant unchanged == files[..at].filter(done => not is_changed(done, entries))
     invariant changed.map(done => done.name)
       == files[..at].filter(done => is_changed(done, entries)).map(done => done.name)
     invariant every done in changed { is_latest(done.latest_day, done.name, entries) }
@@ -40,11 +43,12 @@ pub fn screen(files: [Puzzle], entries: Entries) -> Screened {
         and changed_since(file, days, entries) is some(latest_day) {
       changed.push(Changed { name: file.name, latest_day })
     } else {
-      candidates.push(file)
+      unchanged.push(file)
     }
   }
 
-  Screened { candidates, changed }
+  candidates = unchanged.filter(file => not calendar.has_withdrawn(file.board))
+  Screened { changed, unchanged, candidates }
 }
 
 // This day has the name, and no later one does.
