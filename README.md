@@ -45,6 +45,12 @@ skipped. 2 means that the run failed, and 3 that it finished but couldn't print 
 ## Editing upcoming dates
 `puzzles list CALENDAR` prints each entry after today, by date, with its own difficulty.
 
+`puzzles withdraw CALENDAR DATE` takes the entry off a date that hasn't shipped, which is then open.
+The calendar keeps it in a list `withdrawn`. From then on, `extend` gives no date to a file that repeats
+its board, and leaves such a file out of every count and forecast. Its line in the report is `love.txt
+has a board that was withdrawn`, and it doesn't change the exit code. A withdrawn board holds no near
+board back, and its name is free again, so a corrected file is an ordinary candidate.
+
 ## The files
 A puzzle is a `.txt` file directly in the pool's folder. Each ASCII letter, digit or symbol is a
 color, and the board can be any rectangle.

@@ -84,6 +84,23 @@ pub fn Calendar.add(edit self, day: Day, take puzzle: Puzzle) {
   @entries[day] = puzzle
 }
 
+// Returns the calendar with these days open. It's built afresh, since a board that leaves one day
+// may still have another.
+pub fn Calendar.without(self, days: Set<Day>) -> Calendar {
+  claim every day: Day {
+    result.entries.get(day) == if days.has(day) { none } else { @entries.get(day) }
+  }
+
+  claim result.withdrawn == @withdrawn
+
+  var rest = Calendar { withdrawn: @withdrawn, withdrawn_forms: @withdrawn_forms }
+  for day, puzzle in @entries {
+    if not days.has(day) { rest.add(day, puzzle) }
+  }
+
+  rest
+}
+
 pub fn Calendar.add_withdrawn(edit self, take entry: Entry) {
   claim @withdrawn == old @withdrawn + [old entry] and identical(@entries, old @entries)
 

@@ -35,3 +35,11 @@ test "a withdrawn board is known in any disguise, but has no day and holds no bo
   expect calendar.day_of(disguised) is none
   expect calendar.near_day(1001, near, spacing) is none
 }
+
+test "a board that leaves one day is still found on its other" {
+  var calendar = calendar_with_day(1000)
+  calendar.add(1001, puzzle("second.txt", "easy", "yzx/yzx/zxy/zxy"))
+  (gone, kept) = each((1000, 1001), (1001, 1000))
+  expect calendar.without(Set.of([Day(gone)])).day_of(board("aabb/ccaa/bbcc")) == kept
+  expect calendar.without(Set.of(calendar.entries.keys())).day_of(board("aabb/ccaa/bbcc")) is none
+}

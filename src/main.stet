@@ -5,6 +5,7 @@ import printf
 import system
 import time
 import zone
+import ./amendment { Amended, Amendment, Refusal, refuse_if_shipped }
 import ./calendar { Calendar, Day }
 import ./calendar_file { Damaged }
 import ./planner
@@ -20,11 +21,13 @@ type Command =
   | init(calendar: cli.File)                             // start an empty calendar
   | extend(calendar: cli.File, pool: cli.File, Request)  // fill the next open dates
   | list(calendar: cli.File)                             // print the entries after today
+  // take a puzzle off its date, and keep it from others
+  | withdraw(calendar: cli.File, date: time.Date)
 
 Command is cli.Cli
 
-// There are two ways to write a file, and only `update_calendar` can change one that exists.
-claim never uses files except [files.read, io.save_new, update_calendar]
+// There are three ways to write a file, and `io.save_new` can't change one that exists.
+claim never uses files except [files.read, io.save_new, update_calendar, amend_calendar]
 
 // A new calendar is empty.
 claim before io.save_new(_, contents, _) {
@@ -237,6 +240,45 @@ fn list(path: Path) -> u8 {
   if print_report(lines) { 0 } else { report_lost }
 }
 
+// Takes turns with other runs, and minds midnight, just as `update_calendar` does.
+fn amend_calendar(path: Path, amendment: Amendment) -> Amended {
+  claim never uses files except [files.read, io.update]
+  claim io.update.calls.size <= 1
+
+  var latest: Amended? = none
+  io.update(path, found => {
+    contents = found else fail NoCalendar {}
+    loop {
+      today = local_today()
+      amended = amendment.apply(calendar_file.decode(contents), today)
+      updated = calendar_file.encode(amended.after)
+      if local_today() != today { continue }
+      latest = amended
+      return updated
+    }
+  })
+
+  latest else panic("an update that succeeds has called its closure")
+}
+
+fn withdraw(path: Path, day: Day) -> u8 {
+  amended = {
+    refuse_if_shipped(day, local_today())
+    amend_calendar(path, :withdraw(day))
+  } catch e {
+    return give_up(path, () => fail e)
+  }
+
+  print_changes(report.changes(:withdraw(day), amended))
+}
+
+// Nothing else may say which entries went, so lines that are lost go to standard error.
+fn print_changes(lines: Str) -> u8 {
+  if print_report(lines) { return 0 }
+  io.print_error(lines.trim_suffix("\n"))
+  report_lost
+}
+
 // Returns false if the report was lost, and says so on standard error.
 fn print_report(text: Str) -> Bool {
   io.write_stdout(text) catch e {
@@ -250,7 +292,7 @@ fn print_report(text: Str) -> Bool {
 // Says why a command on this calendar failed, and returns the exit code.
 fn give_up(
   path: Path,
-  failure: fn() fails NoCalendar | Damaged | BadRequest | zone.UnknownZone | io.Error,
+  failure: fn() fails NoCalendar | Damaged | BadRequest | Refusal | zone.UnknownZone | io.Error,
 ) -> u8 {
   failure() catch e {
     _ = stop(failed, match e {
@@ -258,6 +300,7 @@ fn give_up(
         "{path.display()}: there's no such calendar. To start one, use `puzzles init`"
       Damaged(damage) => "{path.display()}: this isn't a valid calendar: {damage.reason}"
       BadRequest(mistake) => "{mistake.message}"
+      Refusal(refusal) => refusal.message()
       zone.UnknownZone(_) => "today's date isn't known, because the time zone in TZ isn't"
       io.Error(error) => error.unquoted()
     })
@@ -277,5 +320,6 @@ fn main() -> u8 {
     :init(calendar) => init(calendar.path())
     :extend(calendar, pool, request) => extend(calendar.path(), pool.path(), request)
     :list(calendar) => list(calendar.path())
+    :withdraw(calendar, date) => withdraw(calendar.path(), date.day_number())
   }
 }

@@ -723,3 +723,127 @@ test "but for its line, a run goes as if a withdrawn file weren't there" (case: 
       == control.stdout.lines().filter(line => not line.is_empty())
   })
 }
+
+const target = "RRRRR/RYYYR/RYBYR/RYYYR/RRRRR"
+const boat = "..R../..RR./..R../BBBBB/.BBB."
+const broken_heart = ".R.R./RRRRR/RRRRR/.RRR./..R.R"
+
+// Tuesday's heart has a stray cell. Its file has been corrected, and cupid.txt repeats the old one.
+fn with_broken_heart(scene: fn()) {
+  history = [
+    ("2020-01-04", "target", target),
+    ("2035-01-01", "boat", boat),
+    ("2035-01-02", "heart", broken_heart),
+  ]
+
+  with_history(history, () => {
+    add_puzzle("boat", "easy", boat)
+    add_puzzle("heart", "easy", ".R.R./RRRRR/RRRRR/.RRR./..R..")
+    add_puzzle("cupid", "easy", "g#g##/#ggg#/ggggg/ggggg/#g#g#")
+    add_puzzle("star", "easy", star)
+    scene()
+  })
+}
+
+// Runs a command that has to be refused with this message, and to leave the calendar as it was.
+fn expect_refusal(command: Str, message: Str) {
+  was = read_file("cal")
+  expect run_command(command) == refusal(message)
+  expect read_file("cal") == was
+}
+
+test "a withdrawn puzzle's date and name are free for its corrected file" with scenarios {
+  with_broken_heart(() => {
+    tuesday = saved_calendar().entries.keys()[2]
+    entry = calendar.Entry { day: tuesday, puzzle: saved_calendar().entries[tuesday] }
+    expect run_command("withdraw cal 2035-01-02")
+      == CommandResult { stdout: "2035-01-02: withdrew heart.txt\n" }
+    expect saved() == "01-04 target, 01-01 boat" and saved_calendar().withdrawn == [entry]
+
+    expect run_command("extend cal pool --from 2035-01-01 --days 2") == CommandResult {
+      stdout: """
+        2035-01-02 Tue  easy  heart.txt
+        2035-01-01 to 2035-01-02: 1 added, 0 empty
+
+        cupid.txt has a board that was withdrawn
+
+        easy    1 unused  runs out on 2035-01-09
+        medium  0 unused  runs out on 2035-01-03
+        hard    0 unused  runs out on 2035-01-06
+
+        """,
+    }
+
+    expect run_command("withdraw cal 2035-01-02").exit_code == 0
+    expect saved_calendar().withdrawn.size == 2 and saved_calendar().withdrawn[0] == entry
+  })
+}
+
+test "withdraw refuses a shipped date first, and then an open one" with scenarios {
+  with_broken_heart(() => {
+    expect_refusal("withdraw cal 2020-01-04", "2020-01-04 has shipped")
+    expect_refusal("withdraw cal 2020-01-06", "2020-01-06 has shipped")
+    expect_refusal("withdraw typo 2020-01-06", "2020-01-06 has shipped")
+    expect_refusal("withdraw cal 2035-01-03", "2035-01-03 has no puzzle")
+    expect run_command("withdraw cal 2035-02-30").exit_code == 2
+
+    write_file("damaged", "\{}")
+    for name in ["damaged", "typo"] {
+      expect run_command("withdraw {name} 2035-01-02") == run_command("extend {name} pool")
+    }
+
+    expect read_file("damaged") == "\{}" and read_file("typo") is none
+  })
+}
+
+test "a puzzle can be withdrawn until the local midnight that ships it" with scenarios {
+  with_pool(() => {
+    expect run_command("extend cal pool --days 2").exit_code == 0
+    expect_refusal("TZ=LINT-14 withdraw cal 2027-01-04", "2027-01-04 has shipped")
+    (since_noon, expected) = each((12h - 1m, "01-05 bee"), (12h, "01-04 ant, 01-05 bee"))
+    move_clock(since_noon)
+    _ = run_command("withdraw cal 2027-01-04")
+    expect saved() == expected
+  })
+}
+
+test "a date that ships while it's being withdrawn keeps its puzzle"
+    with Fs, Disk, FileInfo, FileControl = FakeDisk.new(),
+      Env = FakeEnv.new(),
+      Clock = FakeClock.new() {
+  was = entries_json([("2027-01-04", "heart", heart)])
+  io.save("cal", "\{\"entries\":{was}}")
+
+  midnight = time.parse("2027-01-04T00:00:00Z") else panic("that's a time")
+  Clock.ms = midnight.ms()
+  Clock.now.answer_next(midnight - 1s)
+  expect amend_calendar("cal", :withdraw(monday)) fails Refusal.shipped(monday)
+  expect io.read_text("cal") == "\{\"entries\":{was}}"
+}
+
+test "a withdrawal whose output is lost is kept, and named on standard error" with scenarios {
+  with_broken_heart(() => {
+    process = start_command("withdraw cal 2035-01-02")
+    process.close_output()
+    expect process.wait_for_exit(1m) == 3
+    expect process.stderr().ends_with("\n2035-01-02: withdrew heart.txt\n")
+    expect saved() == "01-04 target, 01-01 boat"
+  })
+}
+
+test "whatever fails, a withdrawal is made whole or not at all" with scenarios {
+  with_broken_heart(() => check_all_or_nothing("withdraw cal 2035-01-02"))
+}
+
+test "a withdrawal takes turns with other runs" with scenarios {
+  with_broken_heart(() => {
+    check_concurrent(
+      "withdraw cal 2035-01-02",
+      each(
+        "withdraw cal 2035-01-01",
+        "withdraw cal 2035-01-02",
+        "extend cal pool --from 2035-01-02 --days 7",
+      ),
+    )
+  })
+}

@@ -2,6 +2,7 @@
 import printf
 import time
 import unicode
+import ./amendment { Amendment, Amended }
 import ./calendar { Calendar, Day, Entries }
 import ./forecast { Shortage, Supply, forecast }
 import ./planner { Rules, keeps_entries }
@@ -119,4 +120,15 @@ pub fn upcoming(entries: Entries, today: Day) -> Text {
     days.map(day => date_row(day, entries[day].difficulty, entries[day].name)),
     [],
   )
+}
+
+fn change_line(day: Day, verb: Str, name: Str) -> Text {
+  "{date(day)}: {verb} {printf.replace_control_chars(name)}\n"
+}
+
+// A line for each entry that lost its date.
+pub fn changes(amendment: Amendment, amended: Amended) -> Text {
+  match amendment {
+    :withdraw(day) => change_line(day, "withdrew", amended.before.entries[day].name)
+  }
 }
