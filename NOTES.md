@@ -58,7 +58,7 @@ None.
 - If an imported calendar has a board on two dates, withdrawing one leaves the other in place.
 - A shipped DATE is refused before the calendar or FILE is read, so it's the error that's given even
   if one of those is missing.
-- `place` takes a FILE of any name, even one that the pool would ignore.
+- `place` takes a FILE of any name, even one that the pool would ignore. If it's a pipe, it waits for it.
 - Placing a puzzle on the date that it already has reports it as removed, and then as placed.
 - `place` prints no line for an entry that leaves `withdrawn`. If the placed entry is later removed,
   its board is an ordinary candidate, and isn't withdrawn again.

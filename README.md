@@ -51,6 +51,21 @@ its board, and leaves such a file out of every count and forecast. Its line in t
 has a board that was withdrawn`, and it doesn't change the exit code. A withdrawn board holds no near
 board back, and its name is free again, so a corrected file is an ordinary candidate.
 
+`puzzles place CALENDAR DATE FILE` puts a file's puzzle on a date that hasn't shipped, whatever that
+weekday's difficulty. The file needn't be in the pool, and the command takes `--near-cells`,
+`--gap-days` and `--dry-run`. It removes the entry on that date, and every entry after today that has
+the file's name, so it can move a puzzle or correct one. Their files are ordinary candidates again.
+
+    2035-01-04: removed tree.txt
+    2035-12-25: removed star.txt
+    2035-12-25: placed tree.txt
+
+The puzzle is judged against the entries that would remain. It's refused if a shipped entry has its
+name, else if it repeats an entry, else if a near board is within the gap, and standard error names the
+latest such entry. A withdrawn board may be placed, and then leaves the list `withdrawn`.
+
+These three commands exit with 0, with 2 if they're refused or fail, and with 3 if their output is lost.
+
 ## The files
 A puzzle is a `.txt` file directly in the pool's folder. Each ASCII letter, digit or symbol is a
 color, and the board can be any rectangle.

@@ -108,6 +108,16 @@ pub fn Calendar.add_withdrawn(edit self, take entry: Entry) {
   @withdrawn.push(entry)
 }
 
+// Takes every entry that this board repeats off the withdrawn list.
+pub fn Calendar.reinstate(edit self, board: Board) {
+  claim @withdrawn == (old @withdrawn).filter(entry => not is_repeat(board, entry.puzzle.board))
+  claim identical(@entries, old @entries)
+
+  form = standard_form(board)
+  @withdrawn.retain(entry => standard_form(entry.puzzle.board) != form)
+  @withdrawn_forms.swap_remove(form)
+}
+
 pub fn Calendar.has_withdrawn(self, board: Board) -> Bool {
   claim result == is_withdrawn(board, @withdrawn)
 

@@ -6,14 +6,14 @@ import system
 import time
 import zone
 import ./amendment { Amended, Amendment, Refusal, refuse_if_shipped }
-import ./calendar { Calendar, Day }
+import ./calendar { Calendar, Day, Spacing }
 import ./calendar_file { Damaged }
 import ./planner
-import ./pool { Rejected, read_pool }
+import ./pool { Rejected, read_pool, read_puzzle }
 import ./promises { is_as_requested, is_on_schedule }
-import ./puzzle { Puzzle }
+import ./puzzle { BadPuzzle, Puzzle }
 import ./report { Outcome }
-import ./request { BadRequest, Request }
+import ./request { BadRequest, Placement, Request }
 import ./screening { Changed, screen }
 
 // Extends a daily puzzle calendar from a pool of candidates.
@@ -23,6 +23,8 @@ type Command =
   | list(calendar: cli.File)                             // print the entries after today
   // take a puzzle off its date, and keep it from others
   | withdraw(calendar: cli.File, date: time.Date)
+  // put a file's puzzle on a date
+  | place(calendar: cli.File, date: time.Date, file: cli.File, Placement)
 
 Command is cli.Cli
 
@@ -198,9 +200,7 @@ fn extend(path: Path, folder: Path, request: Request) -> u8 {
   }
 
   report_changed(outcome.pool.changed)
-  if request.dry_run {
-    io.print_error("puzzles: this is a dry run, so nothing was saved")
-  }
+  if request.dry_run { report_dry_run() }
 
   if not print_report(report.whole(outcome)) { return report_lost }
 
@@ -228,6 +228,10 @@ fn report_changed(files: [Changed]) {
 
 fn report_skipped(name: Str, reason: Str) {
   io.print_error("puzzles: skipped {printf.replace_control_chars(name)}: {reason}")
+}
+
+fn report_dry_run() {
+  io.print_error("puzzles: this is a dry run, so nothing was saved")
 }
 
 fn list(path: Path) -> u8 {
@@ -270,6 +274,32 @@ fn withdraw(path: Path, day: Day) -> u8 {
   }
 
   print_changes(report.changes(:withdraw(day), amended))
+}
+
+fn place(path: Path, day: Day, file: Path, options: Placement) -> u8 {
+  claim never uses files except [files.read, amend_calendar]
+  claim if options.dry_run { amend_calendar never called }
+
+  refuse_if_shipped(day, local_today()) catch e { return give_up(path, () => fail e) }
+  puzzle = read_puzzle(file) catch e {
+    return stop(failed, match e {
+      BadPuzzle(problem) => "{file.display()}: {problem}"
+      io.Error(error) => error.unquoted()
+    })
+  }
+
+  spacing = Spacing { near_cells: options.near_cells, gap_days: options.gap_days }
+  amendment = Amendment.place(day, puzzle, spacing)
+  amended = (if options.dry_run {
+    amendment.apply(read_calendar(path), local_today())
+  } else {
+    amend_calendar(path, amendment)
+  }) catch e {
+    return give_up(path, () => fail e)
+  }
+
+  if options.dry_run { report_dry_run() }
+  print_changes(report.changes(amendment, amended))
 }
 
 // Nothing else may say which entries went, so lines that are lost go to standard error.
@@ -321,5 +351,7 @@ fn main() -> u8 {
     :extend(calendar, pool, request) => extend(calendar.path(), pool.path(), request)
     :list(calendar) => list(calendar.path())
     :withdraw(calendar, date) => withdraw(calendar.path(), date.day_number())
+    :place(calendar, date, file, options) =>
+      place(calendar.path(), date.day_number(), file.path(), options)
   }
 }

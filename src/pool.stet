@@ -1,4 +1,4 @@
-// The designers' folder of candidates.
+// The designers' files: their folder of candidates, or a puzzle by itself.
 import io
 import ./puzzle { BadPuzzle, Puzzle }
 
@@ -33,4 +33,11 @@ pub fn read_pool(folder: Path) -> Pool fails io.Error {
   }
 
   pool
+}
+
+// Reads a puzzle that needn't be in the pool. Its name is the file's, without folders.
+pub fn read_puzzle(path: Path) -> Puzzle fails io.Error | BadPuzzle {
+  whole = path.display()
+  (first, last) = whole.cut_last('/')
+  Puzzle.parse(last else first, io.read(path))
 }

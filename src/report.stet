@@ -126,9 +126,13 @@ fn change_line(day: Day, verb: Str, name: Str) -> Text {
   "{date(day)}: {verb} {printf.replace_control_chars(name)}\n"
 }
 
-// A line for each entry that lost its date.
+// A line for each entry that lost its date, and then for any that got one.
 pub fn changes(amendment: Amendment, amended: Amended) -> Text {
   match amendment {
     :withdraw(day) => change_line(day, "withdrew", amended.before.entries[day].name)
+    :place(day, puzzle, _) => {
+      removed = amended.removed.map(entry => change_line(entry.day, "removed", entry.puzzle.name))
+      removed.join("") + change_line(day, "placed", puzzle.name)
+    }
   }
 }

@@ -8,16 +8,29 @@ import ./puzzle { Difficulty }
 
 pub type DayCount = Int where it >= 1
 
+const default_near_cells: FewCells = 3
+const default_gap_days: GapDays = 90
+
 pub data Request {
   days: DayCount = 28,  // how many dates to cover
   from: time.Date?,  // the first of them, if that's later than tomorrow
   pattern: Text = "easy,easy,medium,medium,medium,hard,hard",  // the difficulties, from Monday
-  near_cells: FewCells = 3,  // boards that differ in at most this many cells are kept apart
-  gap_days: GapDays = 90,  // by at least this many days
-  dry_run: Bool = false,  // print the report, but don't change the calendar
+  // boards that differ in at most this many cells are kept apart
+  near_cells: FewCells = default_near_cells,
+  gap_days: GapDays = default_gap_days,  // by at least this many days
+  dry_run: Bool = false,                 // print the report, but don't change the calendar
 }
 
 pub Request is cli.Cli { from as "--from DATE", pattern as "--pattern LIST" }
+
+// The options of `place`.
+pub data Placement {
+  near_cells: FewCells = default_near_cells,  // boards within this many cells are kept apart
+  gap_days: GapDays = default_gap_days,  // by at least this many days
+  dry_run: Bool = false,  // print what would happen, but don't change the calendar
+}
+
+pub Placement is cli.Cli
 
 pub table BadRequest | message: Str {
   bad_pattern        | "--pattern has to be seven words with commas between them"

@@ -35,5 +35,16 @@ expect_text out '2100-01-04 Mon  easy  plain.txt'
 expect_text out '2100-01-05 Tue  easy  EMPTY'
 for name in pipe dangling loop outside; do expect_text err "skipped $name.txt"; done
 
+# A file outside the pool can be placed, by any path, even a pipe's, and wherever the options stand.
+expect_exit 0 "$PROGRAM" place --gap-days 1 calendar.json 2100-01-04 "$PWD/outside.txt"
+expect_text out '2100-01-04: removed plain.txt'
+expect_exit 0 "$PROGRAM" place calendar.json 2100-01-05 pool/outside.txt
+expect_text out '2100-01-04: removed outside.txt'
+printf 'difficulty: hard\nabcd\n' | expect_exit 0 "$PROGRAM" place calendar.json 2100-01-06 /dev/stdin
+expect_exit 0 "$PROGRAM" list calendar.json
+expect_text out '2100-01-05 Tue  easy  outside.txt'
+expect_exit 0 "$PROGRAM" withdraw calendar.json 2100-01-05
+expect_text calendar.json '"withdrawn": ['
+
 expect_exit 0 "$PROGRAM" --help
 expect_text out usage
