@@ -92,8 +92,9 @@ Editing a file doesn't correct its entry. If the calendar has entries with a fil
 not, and its board repeats none of them, the file has changed. It's then skipped, and left out of
 every count, forecast and line about repeats. Standard error gives the latest date with that name:
 
-    puzzles: skipped heart.txt: it has changed since it was given 2035-01-01; rename it to publish it as a new puzzle
+    puzzles: skipped heart.txt: it has changed since it was given 2035-01-01; place it on that date to correct it
 
+If any entry with that name has shipped, the advice is to `rename it to publish it as a new puzzle`.
 A file that was only rotated, mirrored, recolored or given another difficulty hasn't changed.
 
 ## What's proved

@@ -81,7 +81,7 @@ fn plan(take before: Calendar, puzzles: [Puzzle], request: Request, today: Day) 
 
   rules = request.rules()
   span = request.span(today)
-  pool = screen(puzzles, before)
+  pool = screen(puzzles, before, today)
   after = planner.extended(before, pool.candidates, rules, span.first, span.last)
   Outcome { pool, before, after, span, rules }
 }
@@ -219,10 +219,13 @@ fn report_changed(files: [Changed]) {
 
   for file in files {
     date = time.Date.from_day_number(file.latest_day)
-    report_skipped(
-      file.name,
-      "it has changed since it was given {date}; rename it to publish it as a new puzzle",
-    )
+    advice = if file.has_shipped {
+      "rename it to publish it as a new puzzle"
+    } else {
+      "place it on that date to correct it"
+    }
+
+    report_skipped(file.name, "it has changed since it was given {date}; {advice}")
   }
 }
 

@@ -205,7 +205,7 @@ test "a published board is remembered after its file has changed" with scenarios
     add_puzzle("ant", "hard", "a")
     add_puzzle("ape", "easy", "yzx/yzx/zxy/zxy")
     result = run_command("extend cal pool --days 2")
-    expect result.exit_code == 1 and result.stderr == changed_line("ant", "2027-01-04")
+    expect result.exit_code == 1 and result.stderr == changed_line("ant", "2027-01-04", place_it)
     expect saved() == "01-04 ant, 01-05 bee"
   })
 }
@@ -244,9 +244,23 @@ fn entries_json(history: [(Str, Str, Str)]) -> Text {
   "[{entries.join(",")}]"
 }
 
-fn changed_line(name: Str, date: Str) -> Text {
-  "puzzles: skipped {name}.txt: it has changed since it was given {date}; "
-    + "rename it to publish it as a new puzzle\n"
+const rename_it = "rename it to publish it as a new puzzle"
+const place_it = "place it on that date to correct it"
+
+fn changed_line(name: Str, date: Str, advice: Str) -> Text {
+  "puzzles: skipped {name}.txt: it has changed since it was given {date}; {advice}\n"
+}
+
+test "a changed file can be placed to correct it, until one of its dates ships" with scenarios {
+  with_history([("2035-01-01", "heart", heart), ("2027-03-02", "heart", star)], () => {
+    add_puzzle("heart", "easy", mended_heart)
+    midnight = time.parse("2027-03-02T00:00:00Z") else panic("that's a time")
+    (moment, advice, exit_code) = each((midnight - 1m, place_it, 0), (midnight, rename_it, 2))
+    move_clock(moment - Clock.now())
+    expect run_command("extend cal pool").stderr == changed_line("heart", "2035-01-01", advice)
+    expect run_command("place cal 2035-01-01 pool/heart.txt").exit_code == exit_code
+    expect run_command("extend cal pool").stderr.is_empty() == (exit_code == 0)
+  })
 }
 
 test "a file that was corrected after it got a date is skipped" with scenarios {
@@ -255,7 +269,7 @@ test "a file that was corrected after it got a date is skipped" with scenarios {
     was = read_file("cal")
     expect run_command("extend cal pool --from 2035-04-02 --days 1") == CommandResult {
       exit_code: 1,
-      stderr: changed_line("heart", "2035-01-01"),
+      stderr: changed_line("heart", "2035-01-01", place_it),
       stdout: """
         2035-04-02 Mon  easy  EMPTY
         2035-04-02 to 2035-04-02: 0 added, 1 empty
@@ -278,7 +292,7 @@ test "a dry run skips a changed file too, and gives its latest date" with scenar
     add_puzzle("star", "easy", star)
     expect run_command("extend cal pool --from 2035-01-01 --days 1 --dry-run") == CommandResult {
       exit_code: 1,
-      stderr: changed_line("heart", "2020-04-06")
+      stderr: changed_line("heart", "2020-04-06", rename_it)
         + "puzzles: this is a dry run, so nothing was saved\n",
       stdout: """
         2035-01-01 Mon  easy  star.txt
@@ -299,7 +313,7 @@ test "under a new name, a changed board is an ordinary candidate" with scenarios
     for name in ["heart", new_name] { add_puzzle(name, "easy", mended_heart) }
     expect run_command("extend cal pool --from 2035-04-02 --days 1") == CommandResult {
       exit_code: 1,
-      stderr: changed_line("heart", "2035-01-01"),
+      stderr: changed_line("heart", "2035-01-01", place_it),
       stdout: """
         2035-04-02 Mon  easy  {new_name}.txt
         2035-04-02 to 2035-04-02: 1 added, 0 empty
@@ -337,7 +351,7 @@ test "a changed file is reported even if the report is lost" with scenarios {
     process = start_command("extend cal pool --days 1")
     process.close_output()
     expect process.wait_for_exit(1m) == 3
-    expect process.stderr().starts_with(changed_line("heart", "2035-01-01"))
+    expect process.stderr().starts_with(changed_line("heart", "2035-01-01", place_it))
   })
 }
 
@@ -558,7 +572,10 @@ test "changed files are reported, and otherwise a run goes as if they weren't th
     for file in case.pool() {
       if model.changed_since(case.calendar().entries, file) is some(number) {
         date = time.Date.from_day_number(number)
-        stderr.add(changed_line(file.name.trim_suffix(".txt"), "{date}"))
+        is_upcoming =
+          case.calendar().entries.all((other, entry) => entry.name != file.name or other >= monday)
+        advice = if is_upcoming { place_it } else { rename_it }
+        stderr.add(changed_line(file.name.trim_suffix(".txt"), "{date}", advice))
       } else {
         others.push(file)
       }
@@ -691,7 +708,7 @@ test "a withdrawn board that's changed, or repeats an entry, is treated as that"
     for name in ["heart", "love"] { add_puzzle(name, "easy", heart) }
     add_puzzle("boat", "easy", star)
     result = run_command("extend cal pool --from 2035-01-01 --days 1")
-    expect result.stderr == changed_line("boat", "2020-01-07")
+    expect result.stderr == changed_line("boat", "2020-01-07", rename_it)
     expect result.stdout.split_text("\n\n").get(1)
       == "love.txt repeats heart.txt, which has 2020-01-06"
   })

@@ -11,8 +11,14 @@ pub spec fn is_changed(file: Puzzle, entries: Entries) -> Bool {
   }
 }
 
-// `latest_day` is the last one that has this name.
-pub data Changed { name: Text, latest_day: Day }
+// Of the days that have this name, `latest_day` is the last, and `has_shipped` says whether any
+// has.
+pub data Changed { name: Text, latest_day: Day, has_shipped: Bool }
+
+spec fn Changed.is_right(self, entries: Entries, today: Day) -> Bool {
+  is_latest(@latest_day, @name, entries)
+    and @has_shipped == any day, entry in entries { entry.name == @name and day <= today }
+}
 
 // All three lists are in the pool's order.
 pub data Screened { changed: List<Changed>, unchanged: List<Puzzle>, candidates: List<Puzzle> }
@@ -26,9 +32,9 @@ pub spec fn Screened.is_right(self, files: [Puzzle], calendar: Calendar) -> Bool
       == files.filter(file => is_changed(file, entries)).map(file => file.name)
 }
 
-pub fn screen(files: [Puzzle], calendar: Calendar) -> Screened {
+pub fn screen(files: [Puzzle], calendar: Calendar, today: Day) -> Screened {
   claim result.is_right(files, calendar)
-  claim every file in result.changed { is_latest(file.latest_day, file.name, calendar.entries) }
+  claim every file in result.changed { file.is_right(calendar.entries, today) }
 
   entries = calendar.entries
   days_by_name = entries.keys().group_by(day => entries[day].name)
@@ -37,11 +43,12 @@ pub fn screen(files: [Puzzle], calendar: Calendar) -> Screened {
     invariant unchanged == files[..at].filter(done => not is_changed(done, entries))
     invariant changed.map(done => done.name)
       == files[..at].filter(done => is_changed(done, entries)).map(done => done.name)
-    invariant every done in changed { is_latest(done.latest_day, done.name, entries) }
+    invariant every done in changed { done.is_right(entries, today) }
 
     if days_by_name.get(file.name) is some(days)
         and changed_since(file, days, entries) is some(latest_day) {
-      changed.push(Changed { name: file.name, latest_day })
+      has_shipped = days.any(day => day <= today)
+      changed.push(Changed { name: file.name, latest_day, has_shipped })
     } else {
       unchanged.push(file)
     }

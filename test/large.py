@@ -76,7 +76,7 @@ for entry in published:
 third = run("extend", "calendar.json", "pool", "--days", "4000", "--from", "2100-01-01", exit_code=1)
 assert third.stderr.splitlines() == sorted(
     f"puzzles: skipped {entry['puzzle']}: it has changed since it was given {entry['date']}; "
-    "rename it to publish it as a new puzzle"
+    "place it on that date to correct it"
     for entry in published
 )
 assert len({entry["puzzle"] for entry in entries()}) == 4000 and entries()[:3650] == published
