@@ -7,7 +7,7 @@ import server/scenarios {
   start_command, write_file,
 }
 import ./model
-import ./samples { Case, monday }
+import ./samples { Case, FileNumber, Sketch, monday }
 
 fn with_tool(scene: fn()) { scenarios.run(main, autostart: false, scene) }
 
@@ -1054,4 +1054,92 @@ test "a placement takes turns with other runs" with scenarios {
       ),
     )
   })
+}
+
+// A count of days from today. There are few, so that commands often meet on a date.
+type Ahead = Int where 0 <= it <= 4
+
+// With a sketch, `place` is given another board under the name of the pool's file.
+type Step = extend(Few) | withdraw(Ahead) | place(Ahead, FileNumber, Sketch?) | sleep
+
+// Runs the command, and expects it to print what the model does, or to be refused in the same
+// words.
+fn expect_as_model(command: Str, in_model: fn() -> Text fails model.Refused) {
+  stdout = in_model() catch e { return expect_refusal(command, e.message) }
+  expect run_command(command) == CommandResult { stdout }
+}
+
+// Takes the steps with the real program and with the model, and passes on each change.
+fn take_steps(case: Case, steps: [Step], check: fn(Step, Day, Calendar, Calendar)) {
+  move_clock((time.parse("2027-01-03T12:00:00Z") else panic("that's a time")) - Clock.now())
+  write_file("cal", calendar_file.encode(case.calendar()))
+  write_pool("pool", case.pool())
+  spacing = "--near-cells {case.near_cells} --gap-days {case.gap_days}"
+  var state = model.State { entries: case.calendar().entries, withdrawn: case.calendar().withdrawn }
+  var today = monday - 1
+  for step in steps {
+    was = saved_calendar()
+    match step {
+      :extend(days) => {
+        expect run_command("extend cal pool --days {days} {options_of(case)}").exit_code <= 1
+        candidates = case.pool().filter(file => {
+          model.changed_since(state.entries, file) is none
+            and not model.is_withdrawn(state.withdrawn, file)
+        })
+
+        state.entries = model.filled(state.entries, candidates, case, today + 1, today + days)
+      }
+      :withdraw(ahead) => {
+        date = time.Date.from_day_number(today + ahead)
+        expect_as_model("withdraw cal {date}", () => state.withdraw(today + ahead, today))
+      }
+      :place(ahead, number, sketch) => {
+        board = sketch?.board() else case.pool().get(number)?.board else continue
+        file = Puzzle { name: samples.file_name(number), difficulty: "festive", board }
+        write_pool("extra", [file])
+        date = time.Date.from_day_number(today + ahead)
+        expect_as_model("place cal {date} extra/{file.name} {spacing}", () => {
+          state.place(today + ahead, file, case, today)
+        })
+      }
+      :sleep => {
+        move_clock(day)
+        today += 1
+      }
+    }
+
+    now = saved_calendar()
+    expect now.entries == state.entries and now.withdrawn == state.withdrawn
+    check(step, today, was, now)
+  }
+}
+
+test "any mix of commands does what the slow model does" (case: Case, steps: [Step; 10])
+    with scenarios {
+  with_tool(() => take_steps(case, steps, (_, today, _, now) => {
+    upcoming = now.entries.keys().filter(number => number > today).sorted()
+    expect run_command("list cal").stdout.lines().map(line => copy line[..10])
+      == upcoming.map(number => "{time.Date.from_day_number(number)}")
+  }))
+}
+
+test "from an empty calendar, no mix of commands harms a player" (case: Case, steps: [Step; 10])
+    with scenarios {
+  with_tool(() => take_steps(Case { ..case, published: [] }, steps, (step, today, was, now) => {
+    expect now.entries.filter((number, _) => number <= today)
+      == was.entries.filter((number, _) => number <= today)
+    for number, entry in now.entries {
+      if step is :extend(_) and not was.entries.has(number) {
+        expect not model.is_withdrawn(was.withdrawn, entry)
+      }
+
+      for other_number, other in now.entries {
+        if other_number == number { continue }
+        expect entry.name != other.name
+        cells = model.distance(entry.board, other.board) else continue
+        expect cells > 0
+          and (cells > case.near_cells or (number - other_number).abs() >= case.gap_days)
+      }
+    }
+  }))
 }

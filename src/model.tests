@@ -1,4 +1,6 @@
-// A slow and obvious way to compare boards and fill dates. It calls none of the code's functions.
+// A slow and obvious way to compare boards, and to fill and amend dates. It calls none of the
+// code's functions.
+import time
 import ./board { Board }
 import ./calendar { Day, Entries, Entry }
 import ./puzzle { Puzzle }
@@ -79,4 +81,58 @@ pub fn filled(was: Entries, pool: [Puzzle], case: Case, first: Day, last: Day) -
   }
 
   entries
+}
+
+// What the calendar's file holds.
+pub data State { entries: Entries, withdrawn: List<Entry> }
+
+pub data Refused { message: Text }
+
+fn date(day: Day) -> time.Date { time.Date.from_day_number(day) }
+
+// Returns what `withdraw` prints.
+pub fn State.withdraw(edit self, day: Day, today: Day) -> Text {
+  if day <= today { fail Refused { message: "{date(day)} has shipped" } }
+  puzzle = @entries.swap_remove(day) else fail Refused { message: "{date(day)} has no puzzle" }
+  @withdrawn.push(Entry { day, puzzle })
+  "{date(day)}: withdrew {puzzle.name}\n"
+}
+
+// Returns what `place` prints.
+pub fn State.place(edit self, day: Day, file: Puzzle, case: Case, today: Day) -> Text {
+  if day <= today { fail Refused { message: "{date(day)} has shipped" } }
+
+  // Each refusal replaces any of its kind from an earlier day.
+  var lines = ""
+  var kept: Entries = Map()
+  var published: Text? = none
+  var repeat: Text? = none
+  var near: Text? = none
+  for other_day in @entries.keys().sorted() {
+    other = @entries[other_day]
+    if other_day == day or (other_day > today and other.name == file.name) {
+      lines.add("{date(other_day)}: removed {other.name}\n")
+      continue
+    }
+
+    kept[other_day] = other
+    if other_day <= today and other.name == file.name {
+      published = "{file.name} was published on {date(other_day)}"
+    }
+
+    cells = distance(file.board, other.board) else continue
+    if cells == 0 {
+      repeat = "{file.name} repeats {other.name}, which has {date(other_day)}"
+    }
+
+    if cells <= case.near_cells and (day - other_day).abs() < case.gap_days {
+      near = "{file.name} is near {other.name}, which has {date(other_day)}"
+    }
+  }
+
+  if (published else repeat else near) is some(message) { fail Refused { message } }
+  kept[day] = file
+  @entries = kept
+  @withdrawn.retain(entry => distance(file.board, entry.puzzle.board) != 0)
+  "{lines}{date(day)}: placed {file.name}\n"
 }

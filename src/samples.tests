@@ -55,7 +55,7 @@ pub data Case {
   gap_days: Gap,
 } where published.size <= 5 and withdrawn.size <= 3 and candidates.size <= 16
 
-fn file_name(number: Int) -> Text { "{number.zero_pad(2)}.txt" }
+pub fn file_name(number: Int) -> Text { "{number.zero_pad(2)}.txt" }
 
 pub fn Case.calendar(self) -> Calendar {
   var calendar = Calendar.new()
