@@ -1,8 +1,8 @@
 // The changes that an editor may make to the dates that haven't shipped.
 import time
-import ./calendar { Calendar, Day, Entries, Entry, Spacing }
+import ./calendar { Calendar, Day, Entries, Entry, Spacing, clashes, has_name, is_blocked }
 import ./puzzle { Puzzle }
-import ./standard_form { standard_form }
+import ./standard_form { is_repeat, same_form_means_repeat, standard_form }
 
 pub type Amendment = withdraw(day: Day) | place(day: Day, puzzle: Puzzle, spacing: Spacing)
 
@@ -12,8 +12,51 @@ pub fn Amendment.day(self) -> Day {
   }
 }
 
+// The amendment takes this entry off its day.
+pub spec fn Amendment.removes(self, day: Day, entry: Puzzle, today: Day) -> Bool {
+  day == @day() or (self is :place(_, puzzle, _) and day > today and entry.name == puzzle.name)
+}
+
+// A puzzle that's placed is judged against the entries that would remain.
+pub spec fn Amendment.is_allowed(self, entries: Entries, today: Day) -> Bool {
+  @day() > today and match self {
+    :withdraw(day) => entries.has(day)
+    :place(day, puzzle, spacing) => every other_day, other in entries {
+      @removes(other_day, other, today)
+        or (other.name != puzzle.name
+          and not clashes(day, puzzle.board, other_day, other.board, spacing))
+    }
+  }
+}
+
 // What an amendment did. `removed` has the entries that lost their dates, in order of date.
 pub data Amended { before: Calendar, after: Calendar, removed: List<Entry> }
+
+// The amendment was allowed, and it was made in full, with nothing else changed.
+pub spec fn Amended.is_right(self, amendment: Amendment, today: Day) -> Bool {
+  (was, now) = (@before.entries, @after.entries)
+  amendment.is_allowed(was, today)
+    and (every day: Day {
+      if amendment is :place(placed_on, puzzle, _) and day == placed_on {
+        now.get(day) == puzzle
+      } else if was.get(day) is some(entry) and amendment.removes(day, entry, today) {
+        not now.has(day)
+      } else {
+        now.get(day) == was.get(day)
+      }
+    })
+    and (every entry in @removed {
+      was.get(entry.day) == entry.puzzle and amendment.removes(entry.day, entry.puzzle, today)
+    })
+    and (every day, entry in was {
+      not amendment.removes(day, entry, today) or @removed.any(listed => listed.day == day)
+    })
+    and match amendment {
+      :withdraw(day) => @after.withdrawn == @before.withdrawn + [Entry { day, puzzle: was[day] }]
+      :place(_, puzzle, _) => @after.withdrawn
+        == @before.withdrawn.filter(entry => not is_repeat(puzzle.board, entry.puzzle.board))
+    }
+}
 
 // `name` is that of the puzzle that was to be placed, and `other` is the entry that's in its way.
 pub type Refusal =
@@ -40,6 +83,11 @@ pub fn refuse_if_shipped(day: Day, today: Day) {
 }
 
 pub fn Amendment.apply(self, take before: Calendar, today: Day) -> Amended {
+  claim succeeds == @is_allowed((old before).entries, today)
+  claim if succeeds {
+    identical(result.before, old before) and result.is_right(self, today)
+  }
+
   refuse_if_shipped(@day(), today)
   match self {
     :withdraw(day) => withdraw(before, day)
@@ -55,22 +103,55 @@ fn withdraw(take before: Calendar, day: Day) -> Amended {
 }
 
 fn place(take before: Calendar, day: Day, puzzle: Puzzle, spacing: Spacing, today: Day) -> Amended {
+  spec amendment = Amendment.place(day, puzzle, spacing)
+
+  proved require day > today
+  claim succeeds == amendment.is_allowed((old before).entries, today)
+  claim if succeeds {
+    identical(result.before, old before) and result.is_right(amendment, today)
+  }
+
   entries = before.entries
-  freed = entries.keys().filter(other => {
+  var freed = entries.keys().filter(other => {
     other == day or (other > today and entries[other].name == puzzle.name)
   })
 
+  freed.sort()
+
+  prove every other_day, other in entries {
+    freed.has(other_day) == amendment.removes(other_day, other, today)
+  }
+
   var after = before.without(Set.of(freed))
+  prove every other_day, other in entries {
+    amendment.removes(other_day, other, today) or after.entries.get(other_day) == other
+  }
+
+  prove every other_day, other in after.entries {
+    entries.get(other_day) == other and not amendment.removes(other_day, other, today)
+  }
+
   if obstacle(after, day, puzzle, spacing) is some(refusal) { fail refusal }
   after.reinstate(puzzle.board)
   after.add(day, puzzle)
-  removed = freed.sorted().map(other => entry_on(other, entries))
+  removed = freed.map(other => entry_on(other, entries))
+  prove every other in freed { removed.any(listed => listed.day == other) }
   Amended { before, after, removed }
 }
 
 // Says why the puzzle can't join the entries that would remain. Any of those that has its name has
 // shipped.
 fn obstacle(rest: Calendar, day: Day, puzzle: Puzzle, spacing: Spacing) -> Refusal? {
+  claim (result is not none)
+    == (has_name(rest.entries, puzzle.name) or is_blocked(rest.entries, day, puzzle.board, spacing))
+
+  prove every _, other in rest.entries {
+    (standard_form(puzzle.board) == standard_form(other.board))
+      == is_repeat(puzzle.board, other.board)
+  } by {
+    same_form_means_repeat(puzzle.board, other.board)
+  }
+
   entries = rest.entries
   if entries.keys().filter(other => entries[other].name == puzzle.name).max() is some(latest) {
     return :published(entry_on(latest, entries))

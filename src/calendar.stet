@@ -113,6 +113,13 @@ pub fn Calendar.reinstate(edit self, board: Board) {
   claim @withdrawn == (old @withdrawn).filter(entry => not is_repeat(board, entry.puzzle.board))
   claim identical(@entries, old @entries)
 
+  prove every entry in @withdrawn {
+    (standard_form(board) == standard_form(entry.puzzle.board))
+      == is_repeat(board, entry.puzzle.board)
+  } by {
+    forms.same_form_means_repeat(board, entry.puzzle.board)
+  }
+
   form = standard_form(board)
   @withdrawn.retain(entry => standard_form(entry.puzzle.board) != form)
   @withdrawn_forms.swap_remove(form)

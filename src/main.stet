@@ -6,7 +6,7 @@ import system
 import time
 import zone
 import ./amendment { Amended, Amendment, Refusal, refuse_if_shipped }
-import ./calendar { Calendar, Day, Spacing }
+import ./calendar { Calendar, Day, Spacing, has_name }
 import ./calendar_file { Damaged }
 import ./planner
 import ./pool { Rejected, read_pool, read_puzzle }
@@ -48,6 +48,22 @@ claim before update_calendar(_, puzzles, request) {
     }
 }
 
+// It's given the command line's date and options, and the puzzle that was read, and never in a dry
+// run.
+claim before amend_calendar(_, amendment) {
+  any cli.read<Command>(_, _, _, _, _) returned command {
+    match amendment {
+      :withdraw(day) => command is :withdraw(_, date) and day == date.day_number()
+      :place(day, puzzle, spacing) => command is :place(_, date, _, options)
+        and day == date.day_number()
+        and spacing == Spacing { near_cells: options.near_cells, gap_days: options.gap_days }
+        and not options.dry_run
+        and last read_puzzle returned found
+        and puzzle == found
+    }
+  }
+}
+
 const needs_attention: u8 = 1
 const failed: u8 = 2
 const report_lost: u8 = 3
@@ -83,6 +99,12 @@ fn plan(take before: Calendar, puzzles: [Puzzle], request: Request, today: Day) 
   span = request.span(today)
   pool = screen(puzzles, before, today)
   after = planner.extended(before, pool.candidates, rules, span.first, span.last)
+
+  // An unchanged file that has an entry's name repeats that entry, so it got no date.
+  prove every day, puzzle in after.entries {
+    before.entries.has(day) or not has_name(before.entries, puzzle.name)
+  }
+
   Outcome { pool, before, after, span, rules }
 }
 
@@ -251,9 +273,25 @@ fn list(path: Path) -> u8 {
 fn amend_calendar(path: Path, amendment: Amendment) -> Amended {
   claim never uses files except [files.read, io.update]
   claim io.update.calls.size <= 1
+  claim if succeeds {
+    any today: Day { result.is_right(amendment, today) }
+  }
 
   var latest: Amended? = none
   io.update(path, found => {
+    claim if succeeds {
+      found is some(contents)
+        and last local_today returned today
+        and latest is some(amended)
+        and calendar_file.holds(contents, amended.before)
+        and calendar_file.holds(result, amended.after)
+        and amended.is_right(amendment, today)
+    }
+
+    claim if succeeds {
+      after calendar_file.encode returned _ { local_today called }
+    }
+
     contents = found else fail NoCalendar {}
     loop {
       today = local_today()

@@ -1,5 +1,10 @@
-// What a run promises of the calendar that it saves, in terms of the options that it was given.
-import ./calendar { Calendar, Day, Entries, Spacing, has_name, is_blocked, is_withdrawn }
+// What a command promises of the calendar that it saves, in terms of what it was asked to do.
+import ./amendment { Amended, Amendment }
+import ./board { Board }
+import ./calendar {
+  Calendar, Day, Entries, Spacing, clashes, has_name, clashes_are_mutual, is_blocked, is_withdrawn,
+}
+import ./likeness { is_near }
 import ./planner { adds_no_clash, has_no_repeats, keeps_entries, keeps_near_boards_apart }
 import ./puzzle { Puzzle }
 import ./report { Outcome }
@@ -111,6 +116,97 @@ pub proof fn no_file_is_published_twice(
   // One run can't give a file two dates, since its board repeats itself.
   prove every puzzle in puzzles { is_repeat(puzzle.board, puzzle.board) } by {
     same_form_means_repeat(puzzle.board, puzzle.board)
+  }
+}
+
+// `withdraw` and `place` carry the same things to the next command, so any mix of commands does.
+pub proof fn amendments_harm_no_player(
+  amended: Amended,
+  amendment: Amendment,
+  today: Day,
+  spacing: Spacing,
+) {
+  spec was = amended.before.entries
+  spec now = amended.after.entries
+
+  require amended.is_right(amendment, today)
+
+  claim every day: Day { day > today or now.get(day) == was.get(day) }
+  claim if has_no_repeats(was) { has_no_repeats(now) }
+  claim if has_each_name_once(was) { has_each_name_once(now) }
+  claim if keeps_near_boards_apart(was, spacing) {
+    keeps_near_boards_apart(now, spacing)
+      or (amendment is :place(_, _, given)
+        and (given.near_cells < spacing.near_cells or given.gap_days < spacing.gap_days))
+  }
+
+  if amendment is :place(day, puzzle, given) {
+    prove every other_day, other in was {
+      clashes(day, puzzle.board, other_day, other.board, given)
+        == clashes(other_day, other.board, day, puzzle.board, given)
+    } by {
+      clashes_are_mutual(day, puzzle.board, other_day, other.board, given)
+    }
+
+    prove every other_day, other in now { other_day == day or was.get(other_day) == other }
+    prove now.get(day) == puzzle
+    prove every other_day, other in now {
+      other_day == day or not clashes(day, puzzle.board, other_day, other.board, given)
+    }
+
+    prove every other_day, other in now {
+      other_day == day or not clashes(other_day, other.board, day, puzzle.board, given)
+    }
+
+    prove every other_day, other in now {
+      if other_day != day
+          and given.near_cells >= spacing.near_cells
+          and given.gap_days >= spacing.gap_days
+          and (is_near(puzzle.board, other.board, spacing.near_cells)
+            or is_near(other.board, puzzle.board, spacing.near_cells)) {
+        (day - other_day).abs() >= spacing.gap_days
+      }
+    }
+  }
+}
+
+// An entry that isn't on its date afterward is among those that the report is made from.
+pub proof fn no_entry_goes_unlisted(amended: Amended, amendment: Amendment, today: Day) {
+  require amended.is_right(amendment, today)
+  claim every day, puzzle in amended.before.entries {
+    amended.after.entries.get(day) == puzzle
+      or amended.removed.any(entry => entry.day == day and entry.puzzle == puzzle)
+  }
+}
+
+// Once a board is withdrawn, it stays so in every disguise until it's placed, and `extend` gives no
+// date to a withdrawn board.
+pub proof fn withdrawn_board_stays_withdrawn(
+  amended: Amended,
+  amendment: Amendment,
+  today: Day,
+  board: Board,
+) {
+  require amended.is_right(amendment, today)
+  claim if amendment is :withdraw(day) and is_repeat(board, amended.before.entries[day].board) {
+    is_withdrawn(board, amended.after.withdrawn)
+  }
+
+  claim if is_withdrawn(board, amended.before.withdrawn) {
+    is_withdrawn(board, amended.after.withdrawn)
+      or (amendment is :place(_, puzzle, _) and is_repeat(puzzle.board, board))
+  }
+
+  if amendment is :place(_, puzzle, _) {
+    same_form_means_repeat(puzzle.board, board)
+    prove every entry in amended.before.withdrawn {
+      if is_repeat(board, entry.puzzle.board) and is_repeat(puzzle.board, entry.puzzle.board) {
+        is_repeat(puzzle.board, board)
+      }
+    } by {
+      same_form_means_repeat(board, entry.puzzle.board)
+      same_form_means_repeat(puzzle.board, entry.puzzle.board)
+    }
   }
 }
 

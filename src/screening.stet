@@ -34,6 +34,18 @@ pub spec fn Screened.is_right(self, files: [Puzzle], calendar: Calendar) -> Bool
 
 pub fn screen(files: [Puzzle], calendar: Calendar, today: Day) -> Screened {
   claim result.is_right(files, calendar)
+  claim every file in result.candidates {
+    files.has(file)
+      and not is_changed(file, calendar.entries)
+      and not is_withdrawn(file.board, calendar.withdrawn)
+  }
+
+  claim every file in files {
+    is_changed(file, calendar.entries)
+      or is_withdrawn(file.board, calendar.withdrawn)
+      or result.candidates.has(file)
+  }
+
   claim every file in result.changed { file.is_right(calendar.entries, today) }
 
   entries = calendar.entries
