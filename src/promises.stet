@@ -197,17 +197,7 @@ pub proof fn withdrawn_board_stays_withdrawn(
       or (amendment is :place(_, puzzle, _) and is_repeat(puzzle.board, board))
   }
 
-  if amendment is :place(_, puzzle, _) {
-    same_form_means_repeat(puzzle.board, board)
-    prove every entry in amended.before.withdrawn {
-      if is_repeat(board, entry.puzzle.board) and is_repeat(puzzle.board, entry.puzzle.board) {
-        is_repeat(puzzle.board, board)
-      }
-    } by {
-      same_form_means_repeat(board, entry.puzzle.board)
-      same_form_means_repeat(puzzle.board, entry.puzzle.board)
-    }
-  }
+  if amendment is :place(_, puzzle, _) { same_form_means_repeat(puzzle.board, board) }
 }
 
 // A run never makes a file changed or withdrawn, or the reverse. So later runs with the same pool
