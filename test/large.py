@@ -80,3 +80,20 @@ assert third.stderr.splitlines() == sorted(
     for entry in published
 )
 assert len({entry["puzzle"] for entry in entries()}) == 4000 and entries()[:3650] == published
+
+# A changed file is corrected in place, and withdrawn boards get no date when their dates are refilled.
+before = entries()
+first = before[0]
+placed = run("place", "calendar.json", first["date"], f"pool/{first['puzzle']}", "--near-cells=10", "--gap-days=3660")
+assert placed.stdout == "".join(f"{first['date']}: {verb} {first['puzzle']}\n" for verb in ["removed", "placed"])
+withdrawn = before[-5:]
+for entry in withdrawn:
+    assert run("withdraw", "calendar.json", entry["date"]).stdout == f"{entry['date']}: withdrew {entry['puzzle']}\n"
+fourth = run("extend", "calendar.json", "pool", "--days", "4000", "--from", "2100-01-01", exit_code=1)
+assert all(f"{entry['puzzle']} has a board that was withdrawn" in fourth.stdout for entry in withdrawn)
+after = entries()
+assert after[0] == {**first, "rows": first["rows"] + first["rows"][:1]} and after[1:-5] == before[1:-5]
+assert not {min(disguises(entry["rows"])) for entry in after[-5:]} & {min(disguises(entry["rows"])) for entry in withdrawn}
+assert [line.split()[3] for line in run("list", "calendar.json").stdout.splitlines()] == [entry["puzzle"] for entry in after]
+with open("calendar.json") as file:
+    assert len(after) == 4000 and json.load(file)["withdrawn"] == withdrawn
