@@ -1,7 +1,10 @@
 # Notes
 
 ## Open questions about the spec
-None.
+- Should `place` keep a record of the entries that it removes? It prints their lines once the calendar
+  is saved, so if it's killed or its disk fails just then, they're gone without a line, which is a gap
+  in rule 6. Printing first could report a change that's never made, and the ticket keeps them out of
+  `withdrawn`. For now, `--dry-run` shows them beforehand, and `list` shows what's left.
 
 ## Rules that must always hold
 1. Players never get the same board twice, however it's rotated, mirrored or recolored.
@@ -62,7 +65,4 @@ None.
 - Placing a puzzle on the date that it already has reports it as removed, and then as placed.
 - `place` prints no line for an entry that leaves `withdrawn`. If the placed entry is later removed,
   its board is an ordinary candidate, and isn't withdrawn again.
-- `withdraw` and `place` print their lines once the calendar is saved, so one that's killed or whose
-  disk fails just then has made its change without them. If standard output is lost, they go to
-  standard error.
-- `list` exits with 0, or with 2 for a missing or malformed calendar, or 3 if its output is lost.
+- If the output of `withdraw` or `place` is lost, its lines go to standard error.

@@ -2,7 +2,8 @@
 
 `puzzles` extends a daily puzzle calendar from a folder of colored grid puzzles. It follows a weekly
 pattern of difficulties, refuses boards that players have seen rotated, mirrored or recolored, keeps
-boards that are nearly alike months apart, and says when each difficulty will run out.
+boards that are nearly alike months apart, and says when each difficulty will run out. An editor can
+see, withdraw and place the puzzles that haven't shipped.
 
 ## Running it
 Build it with `stet release -o out/puzzles`. Then:
@@ -65,6 +66,8 @@ name, else if it repeats an entry, else if a near board is within the gap, and s
 latest such entry. A withdrawn board may be placed, and then leaves the list `withdrawn`.
 
 These three commands exit with 0, with 2 if they're refused or fail, and with 3 if their output is lost.
+`withdraw` and `place` print their lines after the save, so if one is killed or its disk fails, use `list`
+to see whether the change was made.
 
 ## The files
 A puzzle is a `.txt` file directly in the pool's folder. Each ASCII letter, digit or symbol is a
@@ -85,10 +88,11 @@ A file that's cut short after a whole row can't be told from a smaller board, an
 one. So write each file elsewhere on the same disk, and then move it into the pool.
 
 The calendar is JSON, with a `date`, `difficulty`, `puzzle` (the file's name) and `rows` for each of
-its `entries`. It's the only record of what has been published, so keep its old entries. A pool of
-10,000 boards of 10 by 10 takes a few seconds, or about two minutes at the widest spacing.
+its `entries`, and for any that are `withdrawn`. It's the only record of what has been published,
+so keep its old entries. A pool of 10,000 boards of 10 by 10 takes a few seconds, or about two minutes
+at the widest spacing.
 
-Editing a file doesn't correct its entry. If the calendar has entries with a file's name, shipped or
+Editing a file doesn't correct its entry. If `entries` has any with a file's name, shipped or
 not, and its board repeats none of them, the file has changed. It's then skipped, and left out of
 every count, forecast and line about repeats. Standard error gives the latest date with that name:
 
@@ -103,40 +107,57 @@ that a run does finish. Boards are compared whole, so a picture with an extra ro
 neither a repeat nor near.
 
 **What `extend` saves,** as the bytes of the file, against the bytes that it found there:
-- No entry changes or goes, and no date up to today is filled. Today's date is read last thing
-  before the file is written.
+- No entry changes or goes, withdrawn or not, and no date up to today is filled. Today's date is read
+  last thing before the file is written.
 - No new entry repeats any other under a rotation, a reflection or a swap of colors.
-- No new entry has a name that was already in the calendar.
+- No new entry repeats a withdrawn board in that way.
+- No new entry has a name that already had a date.
 - No new entry is within the gap of a near board, before or after it. The difference is counted under
   whichever rotation, reflection and swap of colors makes it least, and nearness is the same both ways.
 - Each new entry is on a date that `--from` and `--days` cover. It's the pool's first puzzle that
-  qualifies, with the difficulty that `--pattern` gives its weekday, as if the changed files weren't there.
-- Such a date stays empty only if every puzzle of its difficulty has a name that was in the calendar,
-  would repeat a board or would break the spacing.
-- The file reads back as the same entries.
+  qualifies, with the difficulty that `--pattern` gives its weekday, as if the changed files and the
+  withdrawn boards weren't there.
+- Such a date stays empty only if every puzzle of its difficulty has a name that already had a date,
+  would repeat an entry or a withdrawn board, or would break the spacing.
+- The file reads back as the same entries, and the same withdrawn ones.
+
+**What `withdraw` and `place` save,** in the same terms:
+- No date up to today changes. Today's date is read last thing before the file is written.
+- `withdraw` moves the date's entry, as it was, to the end of `withdrawn`, and changes nothing else.
+- `place` gives the date the puzzle that was read, removes the entries after today that have its name,
+  takes the boards that it repeats off `withdrawn`, and changes nothing else.
+- They save only if the date is after today, and has a puzzle to withdraw, or the placed puzzle has no
+  remaining entry's name, repeats none and is within the gap of no near one. The function that judges
+  them refuses nothing else. Which reason it gives, and which entry it names, is only tested.
+- The entries that go are just those in the list that `place`'s lines are made from. Printing the
+  lines is only tested.
 
 **Over many runs:**
-- `init` saves an empty calendar. One that starts empty never has a repeat, and all its near boards
-  stay the gap apart, unless a run is given a looser spacing. An imported history may already break
-  either rule.
-- A calendar that has no name twice never gets one twice.
-- Each difficulty in the pattern has a forecast. If the pool and the options stay the same, and later
-  runs leave no date out, its dates have puzzles from the run's first date up to the one that was
-  forecast, and that one has none. The forecast says nothing of dates before `--from`.
-- A run doesn't alter which of its pool's files count as changed, so that can't shift a forecast.
+- `init` saves an empty calendar. Under any mix of commands, one that starts empty never has a board
+  on two dates, and all its near boards stay the gap apart, unless a command is given a looser spacing.
+  An imported history may already break either rule.
+- A calendar that has no name on two dates never gets one.
+- A board stays withdrawn, in every turn and all colors, until one that repeats it is placed.
+- Each difficulty in the pattern has a forecast. If the pool and the options stay the same, nothing is
+  withdrawn or placed, and later runs leave no date out, its dates have puzzles from the run's first
+  date up to the one that was forecast, and that one has none. The forecast says nothing of dates
+  before `--from`.
+- `extend` doesn't alter which of its pool's files count as changed or withdrawn, so that can't shift a
+  forecast.
 
 **The rest:**
-- The files that are set aside as changed are just those that have changed. The forecast and the counts
-  are made without them.
-- Unless it exits with 2, a run hands each skipped file's name to the function that prints its line.
+- The files that are set aside are just those that have changed or repeat a withdrawn board. The
+  forecast and the counts are made without them.
+- Unless it exits with 2, `extend` hands each skipped file's name to the function that prints its line.
 - Each difficulty's count of unused boards is exact, with its repeats counted once. A board that's in
   the pool under two difficulties counts in both, though only one will get it.
 - The count of held-back boards is exact too. They're the ones still unused on the date that's
   forecast, and each is near a board within that date's gap.
-- Of the exit codes 0 and 1, a run gives 0 just when every date that it covers has a puzzle and no
+- Of the exit codes 0 and 1, `extend` gives 0 just when every date that it covers has a puzzle and no
   file was skipped.
 - The eight turns move each cell as the rotations and reflections do, on a board of any size.
-- Nothing but `init` and that one save writes a file, and a dry run writes none.
+- Nothing writes a file but `init` and the one save of `extend`, `withdraw` or `place`. `list` and a dry
+  run write none.
 
 ## Where the proofs stop
 They start from the options as parsed, the puzzles as read and the date that the clock and the time
@@ -148,18 +169,20 @@ folder's files have the same name.
 ## What's only tested
 - Reading the command line, including the defaults and the options' ranges, and that the files used
   are the ones that it names.
-- Today's date, which files make up the pool and their order, and reading a puzzle's file.
+- Today's date, which files make up the pool and their order, and reading a puzzle's file and name.
 - That valid options are accepted, and which damaged calendars are refused.
 - The report's text: its line for each empty date, its totals, the repeats that it names, and the
   printing of the forecast. Also that it describes the calendar that was saved, and that a dry run
   prints what the real one would.
-- The exit codes 2 and 3, and the text of the error messages and of the lines about skipped files.
+- All that `list`, `withdraw` and `place` print, their exit codes, and the line about a withdrawn board.
+- The exit codes 2 and 3, and the text of the error messages and of the lines about skipped files,
+  including which advice a changed file gets.
 - That a crash, a power cut or a failing disk leaves the old calendar or the new one, that two runs at
   once take turns, and that `init` never replaces a file.
 
-Repeats, nearness, changed files, the counts and whole runs over several days are also compared with a
-slow model that has turns of its own, and a script publishes ten years from 10,000 puzzles with the built
-program.
+Repeats, nearness, changed files, the counts and mixes of commands over several days are also compared
+with a slow model that has turns of its own, and a script publishes ten years from 10,000 puzzles with
+the built program, and then edits them.
 
 ## What's checked at run time
 - A calendar is checked as it's read, and refused if it's damaged. So are the options' ranges.
