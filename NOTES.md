@@ -1,10 +1,9 @@
 # Notes
 
 ## Open questions about the spec
-- Should `place` keep a record of the entries that it removes? It prints their lines once the calendar
-  is saved, so if it's killed or its disk fails just then, they're gone without a line, which is a gap
-  in rule 6. Printing first could report a change that's never made, and the ticket keeps them out of
-  `withdrawn`. For now, `--dry-run` shows them beforehand, and `list` shows what's left.
+- May a swap put a board within the gap of a near one? The ticket on `swap` doesn't list that as a
+  mistake, but it would break rule 3. So for now such a swap is refused, as `place` would refuse it.
+  The spacing isn't saved, so `swap` takes `--near-cells` and `--gap-days` too, with the same defaults.
 
 ## Rules that must always hold
 1. Players never get the same board twice, however it's rotated, mirrored or recolored.
@@ -14,15 +13,18 @@
 4. `extend` gives a date a puzzle from the pool with its weekday's difficulty, or none.
 5. `extend` leaves a date empty only if no candidate qualifies, and it's then reported.
 6. A crash, or two runs at once, never damages the calendar. A command makes all of its change or
-   none, and loses no entry that it doesn't report.
+   none, and one that finishes loses no entry that it doesn't report. After one that's killed or
+   whose disk fails, `list` is enough.
 7. If the pool and the options stay as they are, each difficulty runs out on the date that was given.
-   That supposes that nothing is withdrawn or placed afterward, and that later runs leave no date
-   out: one that ships before any run has covered it uses no puzzle, which shifts the rest.
+   That supposes that nothing is withdrawn, placed or swapped afterward, and that later runs leave no
+   date out: one that ships before any run has covered it uses no puzzle, which shifts the rest.
 8. No command gives a name a second date, even when runs overlap. A name is free again once its
    entry has been withdrawn or removed.
 9. A file that's skipped is always reported, and every date gets what it would get if that file
    weren't there.
 10. `extend` never gives a date to a withdrawn board, however it's rotated, mirrored or recolored.
+11. A swap makes all of its moves or none, and never loses, copies or alters a puzzle.
+12. A swap changes no date but its two, and never one that has shipped.
 
 ## Other rules
 - The count of cells that makes boards near doesn't grow with the board, so tiny boards are nearly
@@ -60,9 +62,14 @@
   It's left out of the file while it's empty.
 - If an imported calendar has a board on two dates, withdrawing one leaves the other in place.
 - A shipped DATE is refused before the calendar or FILE is read, so it's the error that's given even
-  if one of those is missing.
+  if one of those is missing. So is a date that `swap` is given twice.
 - `place` takes a FILE of any name, even one that the pool would ignore. If it's a pipe, it waits for it.
 - Placing a puzzle on the date that it already has reports it as removed, and then as placed.
 - `place` prints no line for an entry that leaves `withdrawn`. If the placed entry is later removed,
   its board is an ordinary candidate, and isn't withdrawn again.
-- If the output of `withdraw` or `place` is lost, its lines go to standard error.
+- If the output of `withdraw`, `place` or `swap` is lost, its lines go to standard error.
+- A swap's two entries aren't judged against each other, since they stay as far apart as they were.
+  Against any other near board, an entry has to land outside the gap, even if it was within it before.
+- If both of a swap's moves break the spacing, the refusal is about the one to the earlier date.
+- If an imported calendar has a board or a name on two dates, either entry can still be swapped. The
+  two copies of a board count as near.
