@@ -1,20 +1,31 @@
 // The changes that an editor may make to the dates that haven't shipped.
 import time
 import ./calendar { Calendar, Day, Entries, Entry, Spacing, clashes, has_name, is_blocked }
+import ./likeness { is_near }
 import ./puzzle { Puzzle }
 import ./standard_form { is_repeat, same_form_means_repeat, standard_form }
 
-pub type Amendment = withdraw(day: Day) | place(day: Day, puzzle: Puzzle, spacing: Spacing)
+// A swap's days may come in either order.
+pub type Amendment =
+  | withdraw(day: Day)
+  | place(day: Day, puzzle: Puzzle, spacing: Spacing)
+  | swap(one: Day, another: Day, spacing: Spacing)
 
+// The earliest day that it names.
 pub fn Amendment.day(self) -> Day {
   match self {
     :withdraw(day) | :place(day, _, _) => day
+    :swap(one, another, _) => min(one, another)
   }
 }
 
 // The amendment takes this entry off its day.
 pub spec fn Amendment.removes(self, day: Day, entry: Puzzle, today: Day) -> Bool {
-  day == @day() or (self is :place(_, puzzle, _) and day > today and entry.name == puzzle.name)
+  match self {
+    :withdraw(given) => day == given
+    :place(given, puzzle, _) => day == given or (day > today and entry.name == puzzle.name)
+    :swap(one, another, _) => day == one or day == another
+  }
 }
 
 // A puzzle that's placed is judged against the entries that would remain.
@@ -26,6 +37,21 @@ pub spec fn Amendment.is_allowed(self, entries: Entries, today: Day) -> Bool {
         or (other.name != puzzle.name
           and not clashes(day, puzzle.board, other_day, other.board, spacing))
     }
+    :swap(one, another, spacing) => one != another
+      and (entries.has(one) or entries.has(another))
+      and keeps_gap(entries, one, another, spacing)
+      and keeps_gap(entries, another, one, spacing)
+  }
+}
+
+// Any entry on `from` would, on `to`, be the gap away from each near board on the other days.
+pub spec fn keeps_gap(entries: Entries, from: Day, to: Day, spacing: Spacing) -> Bool {
+  moved = entries.get(from) else return true
+  every other_day, other in entries {
+    other_day == from
+      or other_day == to
+      or (to - other_day).abs() >= spacing.gap_days
+      or not is_near(moved.board, other.board, spacing.near_cells)
   }
 }
 
@@ -39,6 +65,8 @@ pub spec fn Amended.is_right(self, amendment: Amendment, today: Day) -> Bool {
     and (every day: Day {
       if amendment is :place(placed_on, puzzle, _) and day == placed_on {
         now.get(day) == puzzle
+      } else if amendment is :swap(one, another, _) and (day == one or day == another) {
+        now.get(day) == was.get(if day == one { another } else { one })
       } else if was.get(day) is some(entry) and amendment.removes(day, entry, today) {
         not now.has(day)
       } else {
@@ -55,12 +83,14 @@ pub spec fn Amended.is_right(self, amendment: Amendment, today: Day) -> Bool {
       :withdraw(day) => @after.withdrawn == @before.withdrawn + [Entry { day, puzzle: was[day] }]
       :place(_, puzzle, _) => @after.withdrawn
         == @before.withdrawn.filter(entry => not is_repeat(puzzle.board, entry.puzzle.board))
+      :swap(_, _, _) => @after.withdrawn == @before.withdrawn
     }
 }
 
-// `name` is that of the puzzle that was to be placed, and `other` is the entry that's in its way.
+// `name` is that of the puzzle that was to get a date, and `other` is the entry that's in its way.
 pub type Refusal =
   | shipped(Day)
+  | given_twice(Day)
   | open(Day)
   | published(other: Entry)
   | repeats(name: Text, other: Entry)
@@ -69,6 +99,7 @@ pub type Refusal =
 pub fn Refusal.message(self) -> Text {
   match self {
     :shipped(day) => "{date(day)} has shipped"
+    :given_twice(day) => "{date(day)} can't be swapped with itself"
     :open(day) => "{date(day)} has no puzzle"
     :published(other) => "{other.puzzle.name} was published on {date(other.day)}"
     :repeats(name, other) => "{name} repeats {other.puzzle.name}, which has {date(other.day)}"
@@ -82,16 +113,23 @@ pub fn refuse_if_shipped(day: Day, today: Day) {
   if day <= today { fail Refusal.shipped(day) }
 }
 
+// These mistakes can be told without the calendar, and come before any other.
+pub fn Amendment.check_days(self, today: Day) {
+  refuse_if_shipped(@day(), today)
+  if self is :swap(one, another, _) and one == another { fail Refusal.given_twice(one) }
+}
+
 pub fn Amendment.apply(self, take before: Calendar, today: Day) -> Amended {
   claim succeeds == @is_allowed((old before).entries, today)
   claim if succeeds {
     identical(result.before, old before) and result.is_right(self, today)
   }
 
-  refuse_if_shipped(@day(), today)
+  @check_days(today)
   match self {
     :withdraw(day) => withdraw(before, day)
     :place(day, puzzle, spacing) => place(before, day, puzzle, spacing, today)
+    :swap(one, another, spacing) => exchange(before, min(one, another), max(one, another), spacing)
   }
 }
 
@@ -166,6 +204,26 @@ fn obstacle(rest: Calendar, day: Day, puzzle: Puzzle, spacing: Spacing) -> Refus
 
   latest = try rest.near_day(day, puzzle.board, spacing)
   :near(puzzle.name, entry_on(latest, entries))
+}
+
+// The entries that move stay as far apart as they were, so each is judged only against the rest.
+fn exchange(take before: Calendar, earlier: Day, later: Day, spacing: Spacing) -> Amended {
+  entries = before.entries
+  removed = [earlier, later].filter(day => entries.has(day)).map(day => entry_on(day, entries))
+  if removed.is_empty() { fail Refusal.open(earlier) }
+
+  var after = before.without(Set.of([earlier, later]))
+  refuse_if_near(after, earlier, entries.get(later), spacing)
+  refuse_if_near(after, later, entries.get(earlier), spacing)
+  if entries.get(later) is some(puzzle) { after.add(earlier, puzzle) }
+  if entries.get(earlier) is some(puzzle) { after.add(later, puzzle) }
+  Amended { before, after, removed }
+}
+
+fn refuse_if_near(rest: Calendar, day: Day, arriving: Puzzle?, spacing: Spacing) {
+  if arriving is some(puzzle) and rest.near_day(day, puzzle.board, spacing) is some(latest) {
+    fail Refusal.near(puzzle.name, entry_on(latest, rest.entries))
+  }
 }
 
 fn entry_on(day: Day, entries: Entries) -> Entry { Entry { day, puzzle: entries[day] } }

@@ -25,6 +25,8 @@ type Command =
   | withdraw(calendar: cli.File, date: time.Date)
   // put a file's puzzle on a date
   | place(calendar: cli.File, date: time.Date, file: cli.File, Placement)
+  // exchange the puzzles of two dates
+  | swap(calendar: cli.File, date1: time.Date, date2: time.Date, Placement)
 
 Command is cli.Cli
 
@@ -48,7 +50,7 @@ claim before update_calendar(_, puzzles, request) {
     }
 }
 
-// It's given the command line's date and options, and the puzzle that was read, and never in a dry
+// It's given the command line's dates and options, and the puzzle that was read, and never in a dry
 // run.
 claim before amend_calendar(_, amendment) {
   any cli.read<Command>(_, _, _, _, _) returned command {
@@ -60,6 +62,11 @@ claim before amend_calendar(_, amendment) {
         and not options.dry_run
         and last read_puzzle returned found
         and puzzle == found
+      :swap(one, another, spacing) => command is :swap(_, date1, date2, options)
+        and one == date1.day_number()
+        and another == date2.day_number()
+        and spacing == Spacing { near_cells: options.near_cells, gap_days: options.gap_days }
+        and not options.dry_run
     }
   }
 }
@@ -330,8 +337,21 @@ fn place(path: Path, day: Day, file: Path, options: Placement) -> u8 {
   }
 
   spacing = Spacing { near_cells: options.near_cells, gap_days: options.gap_days }
-  amendment = Amendment.place(day, puzzle, spacing)
-  amended = (if options.dry_run {
+  amend_and_report(path, :place(day, puzzle, spacing), options.dry_run)
+}
+
+fn swap_days(path: Path, one: Day, another: Day, options: Placement) -> u8 {
+  claim never uses files except [files.read, amend_calendar]
+  claim if options.dry_run { amend_calendar never called }
+
+  spacing = Spacing { near_cells: options.near_cells, gap_days: options.gap_days }
+  amendment = Amendment.swap(one, another, spacing)
+  amendment.check_days(local_today()) catch e { return give_up(path, () => fail e) }
+  amend_and_report(path, amendment, options.dry_run)
+}
+
+fn amend_and_report(path: Path, amendment: Amendment, is_dry_run: Bool) -> u8 {
+  amended = (if is_dry_run {
     amendment.apply(read_calendar(path), local_today())
   } else {
     amend_calendar(path, amendment)
@@ -339,7 +359,7 @@ fn place(path: Path, day: Day, file: Path, options: Placement) -> u8 {
     return give_up(path, () => fail e)
   }
 
-  if options.dry_run { report_dry_run() }
+  if is_dry_run { report_dry_run() }
   print_changes(report.changes(amendment, amended))
 }
 
@@ -394,5 +414,7 @@ fn main() -> u8 {
     :withdraw(calendar, date) => withdraw(calendar.path(), date.day_number())
     :place(calendar, date, file, options) =>
       place(calendar.path(), date.day_number(), file.path(), options)
+    :swap(calendar, date1, date2, options) =>
+      swap_days(calendar.path(), date1.day_number(), date2.day_number(), options)
   }
 }

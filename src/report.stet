@@ -126,13 +126,22 @@ fn change_line(day: Day, verb: Str, name: Str) -> Text {
   "{date(day)}: {verb} {printf.replace_control_chars(name)}\n"
 }
 
-// A line for each entry that lost its date, and then for any that got one.
+// A line for each entry that lost its date, and then for any that got one. An entry that's swapped
+// has just one, in order of the new dates.
 pub fn changes(amendment: Amendment, amended: Amended) -> Text {
   match amendment {
     :withdraw(day) => change_line(day, "withdrew", amended.before.entries[day].name)
     :place(day, puzzle, _) => {
       removed = amended.removed.map(entry => change_line(entry.day, "removed", entry.puzzle.name))
       removed.join("") + change_line(day, "placed", puzzle.name)
+    }
+    :swap(one, another, _) => {
+      moved = amended.removed.reversed().map(entry => {
+        new_day = if entry.day == one { another } else { one }
+        change_line(new_day, "moved", "{entry.puzzle.name} from {date(entry.day)}")
+      })
+
+      moved.join("")
     }
   }
 }

@@ -23,7 +23,7 @@ pub data Request {
 
 pub Request is cli.Cli { from as "--from DATE", pattern as "--pattern LIST" }
 
-// The options of `place`.
+// The options of `place` and `swap`.
 pub data Placement {
   near_cells: FewCells = default_near_cells,  // boards within this many cells are kept apart
   gap_days: GapDays = default_gap_days,  // by at least this many days
