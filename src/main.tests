@@ -834,7 +834,11 @@ test "a date that ships while it's being amended keeps its puzzle"
   midnight = time.parse("2027-01-04T00:00:00Z") else panic("that's a time")
   Clock.ms = midnight.ms()
   Clock.now.answer_next(midnight - 1s)
-  amendment = each(Amendment.withdraw(monday), place_on(monday, "star.txt", star))
+  amendment = each(
+    Amendment.withdraw(monday),
+    place_on(monday, "star.txt", star),
+    Amendment.swap(monday + 1, monday, Spacing { near_cells: 3, gap_days: 90 }),
+  )
   expect amend_calendar("cal", amendment) fails Refusal.shipped(monday)
   expect io.read_text("cal") == "\{\"entries\":{was}}"
 }
@@ -1210,6 +1214,52 @@ test "an imported calendar's repeats and near boards don't stop a swap that leav
     expect run_command("swap cal 2035-01-03 2035-01-04")
       == CommandResult { stdout: "2035-01-04: moved a\u{fffd}b.txt from 2035-01-03\n" }
     expect saved() == "01-06 heart, 01-01 mended, 01-02 heart, 01-04 a\nb"
+  })
+}
+
+test "a date can be swapped until the local midnight that ships it" with scenarios {
+  with_pool(() => {
+    expect run_command("extend cal pool --days 2").exit_code == 0
+    expect_refusal("TZ=LINT-14 swap cal 2027-01-05 2027-01-04", "2027-01-04 has shipped")
+    (since_noon, expected) = each((12h - 1m, "01-04 bee, 01-05 ant"), (12h, "01-04 ant, 01-05 bee"))
+    move_clock(since_noon)
+    _ = run_command("swap cal 2027-01-05 2027-01-04")
+    expect saved() == expected
+  })
+}
+
+test "a swap whose output is lost is kept, and named on standard error" with scenarios {
+  with_new_year(() => {
+    process = start_command(swap_tree)
+    process.close_output()
+    expect process.wait_for_exit(1m) == 3
+    expect process.stderr().ends_with("\n{swap_lines}")
+    expect saved() == "01-04 target, 01-01 boat, 01-02 tree, 01-04 heart"
+  })
+}
+
+test "whatever fails, a swap makes all of its moves or none" with scenarios {
+  with_new_year(() => check_all_or_nothing(each(swap_tree, "swap cal 2035-01-01 2035-12-25")))
+}
+
+test "a swap takes turns with other runs" with scenarios {
+  with_new_year(() => {
+    check_concurrent(
+      swap_tree,
+      each(
+        "swap cal 2035-01-01 2035-01-02",
+        "withdraw cal 2035-01-04",
+        "place cal 2035-01-02 pool/kite.txt",
+        "extend cal pool --from 2035-01-01 --days 8",
+      ),
+    )
+  })
+}
+
+test "two swaps at once can't bring near boards together" with scenarios {
+  with_history([("2035-01-01", "heart", heart), ("2036-01-01", "mended", mended_heart)], () => {
+    check_concurrent("swap cal 2035-01-01 2035-07-01", "swap cal 2036-01-01 2035-07-02")
+    expect saved() is "07-01 heart, 01-01 mended" | "01-01 heart, 07-02 mended"
   })
 }
 
