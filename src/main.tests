@@ -1267,7 +1267,12 @@ test "two swaps at once can't bring near boards together" with scenarios {
 type Ahead = Int where 0 <= it <= 4
 
 // With a sketch, `place` is given another board under the name of the pool's file.
-type Step = extend(Few) | withdraw(Ahead) | place(Ahead, FileNumber, Sketch?) | sleep
+type Step =
+  | extend(Few)
+  | withdraw(Ahead)
+  | place(Ahead, FileNumber, Sketch?)
+  | swap(Ahead, Ahead)
+  | sleep
 
 // Runs the command, and expects it to print what the model does, or to be refused in the same
 // words.
@@ -1307,6 +1312,12 @@ fn take_steps(case: Case, steps: [Step], check: fn(Step, Day, Calendar, Calendar
         date = time.Date.from_day_number(today + ahead)
         expect_as_model("place cal {date} extra/{file.name} {spacing}", () => {
           state.place(today + ahead, file, case, today)
+        })
+      }
+      :swap(one, another) => {
+        dates = [one, another].map(ahead => "{time.Date.from_day_number(today + ahead)}").join(" ")
+        expect_as_model("swap cal {dates} {spacing}", () => {
+          state.swap(today + one, today + another, case, today)
         })
       }
       :sleep => {
@@ -1349,4 +1360,36 @@ test "from an empty calendar, no mix of commands harms a player" (case: Case, st
       }
     }
   }))
+}
+
+// A mix of commands seldom has a swap that the spacing decides, so this tries each entry on each
+// day.
+test "each swap does what the slow model does, and brings no near boards together" (case: Case) {
+  (was, today) = (case.calendar(), monday - 1)
+  for one in was.entries.keys() {
+    for another in today..=monday + 16 {
+      var state = model.State { entries: was.entries, withdrawn: was.withdrawn }
+      amendment = Amendment.swap(one, another, case.rules().spacing)
+      expected = state.swap(one, another, case, today) catch e { e.message }
+      amended = amendment.apply(was, today) catch refused {
+        expect refused.message() == expected
+        continue
+      }
+
+      now = amended.after
+      expect report.changes(amendment, amended) == expected
+      expect now.entries == state.entries and now.withdrawn == was.withdrawn
+      expect crowded_pairs(now, case) <= crowded_pairs(was, case)
+    }
+  }
+}
+
+fn crowded_pairs(calendar: Calendar, case: Case) -> Int {
+  calendar.entries.keys().sum(number => {
+    calendar.entries.count((other_number, other) => {
+      0 < other_number - number < case.gap_days
+        and model.distance(calendar.entries[number].board, other.board) is some(cells)
+        and cells <= case.near_cells
+    })
+  })
 }

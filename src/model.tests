@@ -136,3 +136,40 @@ pub fn State.place(edit self, day: Day, file: Puzzle, case: Case, today: Day) ->
   @withdrawn.retain(entry => distance(file.board, entry.puzzle.board) != 0)
   "{lines}{date(day)}: placed {file.name}\n"
 }
+
+// Returns what `swap` prints.
+pub fn State.swap(edit self, one: Day, another: Day, case: Case, today: Day) -> Text {
+  days = [one, another].sorted()
+  for day in days {
+    if day <= today { fail Refused { message: "{date(day)} has shipped" } }
+  }
+
+  if one == another {
+    fail Refused { message: "{date(one)} can't be swapped with itself" }
+  }
+
+  if not days.any(day => @entries.has(day)) {
+    fail Refused { message: "{date(days[0])} has no puzzle" }
+  }
+
+  var lines = ""
+  var kept: Entries = Map()
+  others = @entries.keys().filter(day => not days.has(day)).sorted()
+  for day in others { kept[day] = @entries[day] }
+  for (to, from) in [(days[0], days[1]), (days[1], days[0])] {
+    moved = @entries.get(from) else continue
+    for other_day in others.reversed() {
+      other = @entries[other_day]
+      cells = distance(moved.board, other.board) else continue
+      if cells <= case.near_cells and (to - other_day).abs() < case.gap_days {
+        fail Refused { message: "{moved.name} is near {other.name}, which has {date(other_day)}" }
+      }
+    }
+
+    kept[to] = moved
+    lines.add("{date(to)}: moved {moved.name} from {date(from)}\n")
+  }
+
+  @entries = kept
+  lines
+}
