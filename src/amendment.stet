@@ -208,15 +208,41 @@ fn obstacle(rest: Calendar, day: Day, puzzle: Puzzle, spacing: Spacing) -> Refus
 
 // The entries that move stay as far apart as they were, so each is judged only against the rest.
 fn exchange(take before: Calendar, earlier: Day, later: Day, spacing: Spacing) -> Amended {
+  spec amendment = Amendment.swap(earlier, later, spacing)
+
+  // Any day before both of them will do for today.
+  proved require earlier < later
+  claim every today: Day {
+    if today < earlier {
+      succeeds == amendment.is_allowed((old before).entries, today)
+    }
+  }
+
+  claim if succeeds {
+    identical(result.before, old before) and every today: Day {
+      if today < earlier { result.is_right(amendment, today) }
+    }
+  }
+
   entries = before.entries
-  removed = [earlier, later].filter(day => entries.has(day)).map(day => entry_on(day, entries))
-  if removed.is_empty() { fail Refusal.open(earlier) }
+  days = [earlier, later].filter(day => entries.has(day))
+  if days.is_empty() { fail Refusal.open(earlier) }
 
   var after = before.without(Set.of([earlier, later]))
+  prove every day, other in entries {
+    day == earlier or day == later or after.entries.get(day) == other
+  }
+
+  prove every day, other in after.entries {
+    entries.get(day) == other and day != earlier and day != later
+  }
+
   refuse_if_near(after, earlier, entries.get(later), spacing)
   refuse_if_near(after, later, entries.get(earlier), spacing)
   if entries.get(later) is some(puzzle) { after.add(earlier, puzzle) }
   if entries.get(earlier) is some(puzzle) { after.add(later, puzzle) }
+  removed = days.map(day => entry_on(day, entries))
+  prove every day in days { removed.any(listed => listed.day == day) }
   Amended { before, after, removed }
 }
 

@@ -1,10 +1,10 @@
 // What a command promises of the calendar that it saves, in terms of what it was asked to do.
-import ./amendment { Amended, Amendment }
+import ./amendment { Amended, Amendment, keeps_gap }
 import ./board { Board }
 import ./calendar {
   Calendar, Day, Entries, Spacing, clashes, has_name, clashes_are_mutual, is_blocked, is_withdrawn,
 }
-import ./likeness { is_near }
+import ./likeness { is_near, nearness_is_mutual }
 import ./planner { adds_no_clash, has_no_repeats, keeps_entries, keeps_near_boards_apart }
 import ./puzzle { Puzzle }
 import ./report { Outcome }
@@ -119,7 +119,8 @@ pub proof fn no_file_is_published_twice(
   }
 }
 
-// `withdraw` and `place` carry the same things to the next command, so any mix of commands does.
+// `withdraw`, `place` and `swap` carry the same things to the next command, so any mix of commands
+// does.
 pub proof fn amendments_harm_no_player(
   amended: Amended,
   amendment: Amendment,
@@ -136,7 +137,7 @@ pub proof fn amendments_harm_no_player(
   claim if has_each_name_once(was) { has_each_name_once(now) }
   claim if keeps_near_boards_apart(was, spacing) {
     keeps_near_boards_apart(now, spacing)
-      or (amendment is :place(_, _, given)
+      or (amendment is :place(_, _, given) | :swap(_, _, given)
         and (given.near_cells < spacing.near_cells or given.gap_days < spacing.gap_days))
   }
 
@@ -168,6 +169,48 @@ pub proof fn amendments_harm_no_player(
       }
     }
   }
+
+  if amendment is :swap(one, another, given) {
+    swap_harms_no_player(was, now, one, another, given, spacing)
+  }
+}
+
+// The day whose entry a swap puts on this one.
+spec fn origin(day: Day, one: Day, another: Day) -> Day {
+  if day == one { another } else if day == another { one } else { day }
+}
+
+proof fn swap_harms_no_player(
+  was: Entries,
+  now: Entries,
+  one: Day,
+  another: Day,
+  given: Spacing,
+  spacing: Spacing,
+) {
+  require every day: Day { now.get(day) == was.get(origin(day, one, another)) }
+  require keeps_gap(was, one, another, given), keeps_gap(was, another, one, given)
+
+  claim if has_no_repeats(was) { has_no_repeats(now) }
+  claim if has_each_name_once(was) { has_each_name_once(now) }
+  claim if given.near_cells >= spacing.near_cells
+      and given.gap_days >= spacing.gap_days
+      and keeps_near_boards_apart(was, spacing) {
+    keeps_near_boards_apart(now, spacing)
+  }
+
+  prove every day, puzzle in now { was.get(origin(day, one, another)) == puzzle }
+  prove every _, puzzle in now {
+    every _, other in now {
+      if given.near_cells >= spacing.near_cells
+          and is_near(puzzle.board, other.board, spacing.near_cells) {
+        is_near(puzzle.board, other.board, given.near_cells)
+          and is_near(other.board, puzzle.board, given.near_cells)
+      }
+    }
+  } by {
+    nearness_is_mutual(puzzle.board, other.board, given.near_cells)
+  }
 }
 
 // An entry that isn't on its date afterward is among those that the report is made from.
@@ -177,6 +220,26 @@ pub proof fn no_entry_goes_unlisted(amended: Amended, amendment: Amendment, toda
     amended.after.entries.get(day) == puzzle
       or amended.removed.any(entry => entry.day == day and entry.puzzle == puzzle)
   }
+}
+
+// A swap changes no date but its two, and each puzzle is on as many dates as it was.
+pub proof fn swap_keeps_every_puzzle(
+  amended: Amended,
+  one: Day,
+  another: Day,
+  spacing: Spacing,
+  today: Day,
+  puzzle: Puzzle,
+) {
+  spec was = amended.before.entries
+  spec now = amended.after.entries
+
+  require amended.is_right(:swap(one, another, spacing), today)
+
+  claim every day: Day { day == one or day == another or now.get(day) == was.get(day) }
+  claim [one, another].count(day => now.get(day) == puzzle)
+    == [one, another].count(day => was.get(day) == puzzle)
+  claim amended.after.withdrawn == amended.before.withdrawn
 }
 
 // Once a board is withdrawn, it stays so in every disguise until it's placed, and `extend` gives no
