@@ -97,3 +97,15 @@ assert not {min(disguises(entry["rows"])) for entry in after[-5:]} & {min(disgui
 assert [line.split()[3] for line in run("list", "calendar.json").stdout.splitlines()] == [entry["puzzle"] for entry in after]
 with open("calendar.json") as file:
     assert len(after) == 4000 and json.load(file)["withdrawn"] == withdrawn
+
+# A swap changes just its two dates, and is refused if it would put a board beside one of its family.
+one, another = after[1], after[-1]
+swapped = run("swap", "calendar.json", another["date"], one["date"], "--near-cells=10")
+assert swapped.stdout == "".join(
+    f"{to['date']}: moved {moved['puzzle']} from {moved['date']}\n" for to, moved in [(one, another), (another, one)]
+)
+after[1], after[-1] = {**another, "date": one["date"]}, {**one, "date": another["date"]}
+at, kin = next((at, kin) for at in range(2, 100) for kin in after[at + 2 :] if kin["puzzle"][:4] == after[at]["puzzle"][:4])
+assert " is near " in run("swap", "calendar.json", after[at + 1]["date"], kin["date"], exit_code=2).stderr
+with open("calendar.json") as file:
+    assert json.load(file) == {"entries": after, "withdrawn": withdrawn}
