@@ -3,7 +3,7 @@
 `puzzles` extends a daily puzzle calendar from a folder of colored grid puzzles. It follows a weekly
 pattern of difficulties, refuses boards that players have seen rotated, mirrored or recolored, keeps
 boards that are nearly alike months apart, and says when each difficulty will run out. An editor can
-see, withdraw and place the puzzles that haven't shipped.
+see, withdraw, place and swap the puzzles that haven't shipped.
 
 ## Running it
 Build it with `stet release -o out/puzzles`. Then:
@@ -65,9 +65,20 @@ The puzzle is judged against the entries that would remain. It's refused if a sh
 name, else if it repeats an entry, else if a near board is within the gap, and standard error names the
 latest such entry. A withdrawn board may be placed, and then leaves the list `withdrawn`.
 
-These three commands exit with 0, with 2 if they're refused or fail, and with 3 if their output is lost.
-`withdraw` and `place` print their lines after the save, so if one is killed or its disk fails, use `list`
-to see whether the change was made.
+`puzzles swap CALENDAR DATE1 DATE2` exchanges the entries of two dates that haven't shipped, in either
+order, and needs no puzzle files. Each entry keeps its name, board and difficulty. If one date is open,
+the other's entry moves there, and leaves its own date open. It prints a line for each entry that moved:
+
+    2035-01-02: moved tree.txt from 2035-01-04
+    2035-01-04: moved heart.txt from 2035-01-02
+
+It's refused if a date has shipped, else if a date is given twice, else if both are open, else if an entry
+would land within the gap of a near board on any other date. It takes the same options as `place`, so if
+you give `extend` a spacing of your own, give it to `swap` too.
+
+These four commands exit with 0, with 2 if they're refused or fail, and with 3 if their output is lost.
+`withdraw`, `place` and `swap` print their lines after the save, so if one is killed or its disk fails,
+use `list` to see whether the change was made.
 
 ## The files
 A puzzle is a `.txt` file directly in the pool's folder. Each ASCII letter, digit or symbol is a
@@ -121,16 +132,20 @@ neither a repeat nor near.
   would repeat an entry or a withdrawn board, or would break the spacing.
 - The file reads back as the same entries, and the same withdrawn ones.
 
-**What `withdraw` and `place` save,** in the same terms:
+**What `withdraw`, `place` and `swap` save,** in the same terms:
 - No date up to today changes. Today's date is read last thing before the file is written.
 - `withdraw` moves the date's entry, as it was, to the end of `withdrawn`, and changes nothing else.
 - `place` gives the date the puzzle that was read, removes the entries after today that have its name,
   takes the boards that it repeats off `withdrawn`, and changes nothing else.
-- They save only if the date is after today, and has a puzzle to withdraw, or the placed puzzle has no
-  remaining entry's name, repeats none and is within the gap of no near one. The function that judges
-  them refuses nothing else. Which reason it gives, and which entry it names, is only tested.
-- The entries that go are just those in the list that `place`'s lines are made from. Printing the
-  lines is only tested.
+- `swap` gives each of its two dates just what the other had, a puzzle or none, and changes nothing
+  else. So no puzzle is lost, copied or altered.
+- They save only if each date is after today. `withdraw` needs a puzzle on it. A placed puzzle has no
+  remaining entry's name, repeats none and is within the gap of no near one. A swap's dates differ, at
+  least one has a puzzle, and neither puzzle lands within the gap of a near board on any other date. The
+  function that judges them refuses nothing else. Which reason it gives, and which entry it names, is
+  only tested.
+- The entries that go or move are just those in the list that the lines of `place` and `swap` are made
+  from. The lines, and their order, are only tested.
 
 **Over many runs:**
 - `init` saves an empty calendar. Under any mix of commands, one that starts empty never has a board
@@ -139,8 +154,8 @@ neither a repeat nor near.
 - A calendar that has no name on two dates never gets one.
 - A board stays withdrawn, in every turn and all colors, until one that repeats it is placed.
 - Each difficulty in the pattern has a forecast. If the pool and the options stay the same, nothing is
-  withdrawn or placed, and later runs leave no date out, its dates have puzzles from the run's first
-  date up to the one that was forecast, and that one has none. The forecast says nothing of dates
+  withdrawn, placed or swapped, and later runs leave no date out, its dates have puzzles from the run's
+  first date up to the one that was forecast, and that one has none. The forecast says nothing of dates
   before `--from`.
 - `extend` doesn't alter which of its pool's files count as changed or withdrawn, so that can't shift a
   forecast.
@@ -156,8 +171,8 @@ neither a repeat nor near.
 - Of the exit codes 0 and 1, `extend` gives 0 just when every date that it covers has a puzzle and no
   file was skipped.
 - The eight turns move each cell as the rotations and reflections do, on a board of any size.
-- Nothing writes a file but `init` and the one save of `extend`, `withdraw` or `place`. `list` and a dry
-  run write none.
+- Nothing writes a file but `init` and the one save of `extend`, `withdraw`, `place` or `swap`. `list`
+  and a dry run write none.
 
 ## Where the proofs stop
 They start from the options as parsed, the puzzles as read and the date that the clock and the time
@@ -174,7 +189,8 @@ folder's files have the same name.
 - The report's text: its line for each empty date, its totals, the repeats that it names, and the
   printing of the forecast. Also that it describes the calendar that was saved, and that a dry run
   prints what the real one would.
-- All that `list`, `withdraw` and `place` print, their exit codes, and the line about a withdrawn board.
+- All that `list`, `withdraw`, `place` and `swap` print, their exit codes, and the line about a
+  withdrawn board.
 - The exit codes 2 and 3, and the text of the error messages and of the lines about skipped files,
   including which advice a changed file gets.
 - That a crash, a power cut or a failing disk leaves the old calendar or the new one, that two runs at
