@@ -113,66 +113,65 @@ If any entry with that name has shipped, the advice is to `rename it to publish 
 A file that was only rotated, mirrored, recolored or given another difficulty hasn't changed.
 
 ## What's proved
-These hold for every calendar, pool and choice of options, in a run that finishes. It isn't proved
-that a run does finish. Boards are compared whole, so a picture with an extra row of background is
-neither a repeat nor near.
+These hold for every calendar, pool and choice of options, in a run that finishes. The rules on saving
+say what a command writes if it saves. That it finishes, and that it has saved when it says so, is only
+tested.
 
-**What `extend` saves,** as the bytes of the file, against the bytes that it found there:
-- No entry changes or goes, withdrawn or not, and no date up to today is filled. Today's date is read
-  last thing before the file is written.
-- No new entry repeats any other under a rotation, a reflection or a swap of colors.
-- No new entry repeats a withdrawn board in that way.
-- No new entry has a name that already had a date.
-- No new entry is within the gap of a near board, before or after it. The difference is counted under
-  whichever rotation, reflection and swap of colors makes it least, and nearness is the same both ways.
-- Each new entry is on a date that `--from` and `--days` cover. It's the pool's first puzzle that
-  qualifies, with the difficulty that `--pattern` gives its weekday, as if the changed files and the
-  withdrawn boards weren't there.
-- Such a date stays empty only if every puzzle of its difficulty has a name that already had a date,
-  would repeat an entry or a withdrawn board, or would break the spacing.
-- The file reads back as the same entries, and the same withdrawn ones.
+A board *repeats* another if rotating, mirroring and swapping colors can make them the same. It's *near*
+another if that can bring them within `--near-cells` cells, and the *gap* is `--gap-days`. Boards are
+compared whole, so a picture with an extra row of background is neither a repeat nor near.
 
-**What `withdraw`, `place` and `swap` save,** in the same terms:
-- No date up to today changes. Today's date is read last thing before the file is written.
+**Shipped dates:** no command changes a date up to today, even an empty one. Today's date is read last
+thing before the file is written, so a date that begins during the write itself can still change.
+
+**What `extend` saves:**
+- No entry changes or goes, withdrawn or not.
+- No new entry repeats another entry or a withdrawn board.
+- No new entry has a name that's already on a date. A withdrawn or removed entry's name is free again.
+- No new entry is within the gap of a near board, before or after it.
+- Each new entry is on a date that `--from` and `--days` cover. It's the pool's first puzzle that keeps
+  these rules and has the difficulty that `--pattern` gives that weekday.
+- Such a date stays empty only if every puzzle of its difficulty would break one of these rules.
+
+**What `withdraw`, `place` and `swap` save:**
 - `withdraw` moves the date's entry, as it was, to the end of `withdrawn`, and changes nothing else.
-- `place` gives the date the puzzle that was read, removes the entries after today that have its name,
-  takes the boards that it repeats off `withdrawn`, and changes nothing else.
+- `place` puts the puzzle on the date, in place of any that was there. It removes the entries after today
+  that have its name, takes the boards that it repeats off `withdrawn`, and changes nothing else.
+- A placed puzzle has no remaining entry's name, repeats none, and is within the gap of no near one.
 - `swap` gives each of its two dates just what the other had, a puzzle or none, and changes nothing
   else. So no puzzle is lost, copied or altered.
-- They save only if each date is after today. `withdraw` needs a puzzle on it. A placed puzzle has no
-  remaining entry's name, repeats none and is within the gap of no near one. A swap's dates differ, at
-  least one has a puzzle, and neither puzzle lands within the gap of a near board on any other date. The
-  function that judges them refuses nothing else. Which reason it gives, and which entry it names, is
-  only tested.
-- The entries that go or move are just those in the list that the lines of `place` and `swap` are made
-  from. The lines, and their order, are only tested.
+- A swapped puzzle never lands within the gap of a near board on any third date.
+- They save nothing if a date has shipped, if there's no puzzle to withdraw or swap, or if a date is to
+  be swapped with itself. That they accept every edit that keeps these rules is proved of the check
+  against the calendar, and only tested of the whole command.
 
-**Over many runs:**
-- `init` saves an empty calendar. Under any mix of commands, one that starts empty never has a board
-  on two dates, and all its near boards stay the gap apart, unless a command is given a looser spacing.
-  An imported history may already break either rule.
-- A calendar that has no name on two dates never gets one.
-- A board stays withdrawn, in every turn and all colors, until one that repeats it is placed.
-- Each difficulty in the pattern has a forecast. If the pool and the options stay the same, nothing is
-  withdrawn, placed or swapped, and later runs leave no date out, its dates have puzzles from the run's
-  first date up to the one that was forecast, and that one has none. The forecast says nothing of dates
-  before `--from`.
-- `extend` doesn't alter which of its pool's files count as changed or withdrawn, so that can't shift a
-  forecast.
+**Over many runs,** with any mix of commands:
+- A saved calendar reads back as the same entries, and the same withdrawn ones.
+- `init` saves an empty calendar. One that starts empty never has a board or a name on two dates.
+- Its near boards stay the gap apart, as long as every `extend`, `place` and `swap` is given that spacing
+  or a stricter one. The spacing isn't saved, so a command without the options keeps only to 3 cells
+  and 90 days.
+- Those two rules hold for an imported calendar too, unless it already breaks them.
+- A board stays withdrawn, however it's rotated, mirrored or recolored, until one that repeats it is placed.
 
-**The rest:**
-- The files that are set aside are just those that have changed or repeat a withdrawn board. The
-  forecast and the counts are made without them.
-- Unless it exits with 2, `extend` hands each skipped file's name to the function that prints its line.
+**The numbers in `extend`'s report,** though printing them is only tested:
+- The forecast and the counts leave out the files that have changed or repeat a withdrawn board, and no
+  other puzzle.
+- Each difficulty in the pattern runs out as forecast: that date stays empty, and its earlier dates have
+  puzzles, back to the run's first date. This supposes that the pool and the options stay the same,
+  nothing is withdrawn, placed or swapped, and later runs leave no date out.
 - Each difficulty's count of unused boards is exact, with its repeats counted once. A board that's in
   the pool under two difficulties counts in both, though only one will get it.
-- The count of held-back boards is exact too. They're the ones still unused on the date that's
-  forecast, and each is near a board within that date's gap.
+- The count of held-back boards is exact too. They're the unused ones that will be left on the date
+  that's forecast, and each is near a board within that date's gap. A board that the run has given a
+  later date isn't counted.
+
+**The rest:**
 - Of the exit codes 0 and 1, `extend` gives 0 just when every date that it covers has a puzzle and no
-  file was skipped.
-- The eight turns move each cell as the rotations and reflections do, on a board of any size.
-- Nothing writes a file but `init` and the one save of `extend`, `withdraw`, `place` or `swap`. `list`
-  and a dry run write none.
+  file was skipped. Finding the files that are malformed or can't be read is only tested.
+- No skipped file is left off the list that `extend` prints from, unless it exits with 2. Likewise,
+  `place` and `swap` list just the entries that go or move. Printing those lists is only tested.
+- Only `init`, `extend`, `withdraw`, `place` and `swap` write a file. `list` and a dry run write none.
 
 ## Where the proofs stop
 They start from the options as parsed, the puzzles as read and the date that the clock and the time
