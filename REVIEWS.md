@@ -41,3 +41,47 @@ The owner has already accepted these, and they're as described: a file cut after
 as a smaller board; a picture with a wider margin can come the next day; a repeat that's already in an
 imported calendar ships with no warning; dates before `--from` stay open in silence; and the first file
 by name can block a later date's only candidate.
+
+## 2027-01-07, a second look, where the review above didn't go
+**One small bug found.** All of this was tried on the built program:
+- A failing disk, as 2,800 runs of the six commands with an error injected at one file call after another.
+  The calendar was always the old one or the new one, and no command claimed a save that it hadn't made.
+- Calendars, puzzles and folders that may not be read or written, a crash's leftover file, hard links,
+  links within the pool, and too few file descriptors.
+- A calendar that's replaced, rewritten in place, removed or relinked during a save, or whose folder is.
+- Calendars with doubled keys, nulls, bad dates or deep nesting. Odd dates, paths and options.
+- Tomorrow's date in 618 settings of `TZ`. Each agreed with `date`, or was refused as unknown.
+- Puzzle files with other text among their rows, old Mac line endings, or padding after the board.
+- Pools of 10,000 that mix alike and varied boards, sudokus, or boards of 30 by 30: 2 to 10 s. With
+  `--near-cells 10`, boards of 5 by 5 took 70 s, and those of 10 by 10 up to 153 s at the widest gap.
+  100,000 boards took 26 s. Up to four of these ran at once.
+
+Not tried: a real power cut, a network disk, and a calendar that several users share.
+
+### Bugs
+1. **A difficulty with a letter outside ASCII is refused, and the message doesn't say why.**
+   - Input: `extend calendar.json pool --pattern fácil,fácil,medio,medio,medio,difícil,difícil`, where
+     `pool/sol.txt` has the lines `difficulty: fácil` and `ab`.
+   - Right answer: `sol.txt` gets the first Monday or Tuesday. README.md says of the difficulties that
+     "Any words will do", and neither it nor NOTES.md limits their letters.
+   - What it did: it exited with 2, saying `--pattern has to be seven words with commas between them`,
+     which it is. It also skipped `sol.txt`, saying `it has to begin with a line such as "difficulty:
+     easy"`, which it does. Nothing was lost.
+
+### More gaps for the owner to decide
+None breaks a written rule. Each was seen, the worst first.
+
+8. **Other text in a puzzle file is published as cells, if it's as wide as the board.** A heart of five
+   columns with `by:jo` above it got a date with that line as its top row, and the plain heart got the
+   next day, with no warning. Two boards of three columns with `---` between them were published as one.
+   So was a file cut within its first row, as a board of one row.
+9. **The advice for a changed file can undo a `place`.** After `holidays/tree.txt` was placed on Christmas,
+   `extend` skipped the pool's own `tree.txt`, which nobody had edited, as changed: `place it on that date
+   to correct it`. Doing that replaced the Christmas tree. A correction that's placed from outside the
+   pool gets the same advice, which would bring the broken board back.
+10. **Trying a failed swap again can undo it.** When the disk failed at the last sync, `swap` had made
+    its moves, but exited with 2 and said only `the system reported an error`. The same command then
+    swapped them back, and exited with 0. README.md says to use `list` after a disk fails, but the message
+    doesn't, and the ticket says that a failure changes nothing.
+11. **A save parts a calendar from its hard links.** With two names for one calendar, `extend` by one
+    gave `boat.txt` January 1, and by the other gave it January 2. Symbolic links are safe.
