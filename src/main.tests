@@ -1393,3 +1393,14 @@ fn crowded_pairs(calendar: Calendar, case: Case) -> Int {
     })
   })
 }
+
+test "a puzzle that has shipped to the players can't be withdrawn from further west"
+    with scenarios {
+  with_pool(() => {
+    expect run_command("extend cal pool --days 2 --time-zone Asia/Tokyo").exit_code == 0
+    move_clock(4h)  // It's 01:00 on Monday in Tokyo, and still Sunday in UTC.
+    for machine in ["JST-9", "UTC"] {
+      expect_refusal("TZ={machine} withdraw cal 2027-01-04", "2027-01-04 has shipped")
+    }
+  })
+}
