@@ -3,6 +3,7 @@ import time
 import ./board { Board }
 import ./likeness { FewCells, Probe, is_near, nearness_is_mutual }
 import ./puzzle { Puzzle }
+import ./settings { Settings }
 import ./standard_form as forms { Form, is_repeat, standard_form }
 
 pub type Day = time.DayNumber
@@ -53,6 +54,7 @@ pub spec fn is_withdrawn(board: Board, withdrawn: [Entry]) -> Bool {
 // A calendar that was imported may already have repeats, so nothing here rules them out. It's new
 // entries that are tested. `withdrawn` is in the order of withdrawal, and can have a day twice.
 pub type Calendar {
+  pub settings: Settings = Settings {},
   pub readonly entries: Entries = Map(),
   pub readonly withdrawn: List<Entry> = [],
   days_by_form: Map<Form, Day> = Map(),
@@ -78,7 +80,7 @@ pub fn Calendar.add(edit self, day: Day, take puzzle: Puzzle) {
   }
 
   claim identical(SpecMap.of(@entries), SpecMap.of(old @entries).with_entry(day, old puzzle))
-  claim @withdrawn == old @withdrawn
+  claim @withdrawn == old @withdrawn and @settings == old @settings
 
   @days_by_form[standard_form(puzzle.board)] = day
   @entries[day] = puzzle
@@ -91,9 +93,14 @@ pub fn Calendar.without(self, days: Set<Day>) -> Calendar {
     result.entries.get(day) == if days.has(day) { none } else { @entries.get(day) }
   }
 
-  claim result.withdrawn == @withdrawn
+  claim result.withdrawn == @withdrawn and result.settings == @settings
 
-  var rest = Calendar { withdrawn: @withdrawn, withdrawn_forms: @withdrawn_forms }
+  var rest = Calendar {
+    settings: @settings,
+    withdrawn: @withdrawn,
+    withdrawn_forms: @withdrawn_forms,
+  }
+
   for day, puzzle in @entries {
     if not days.has(day) { rest.add(day, puzzle) }
   }

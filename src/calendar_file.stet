@@ -4,13 +4,21 @@ import time
 import ./board { Board }
 import ./calendar { Calendar, Day, Entries, Entry }
 import ./puzzle { Difficulty, Puzzle }
+import ./settings { Settings, ZoneName }
 
 data SavedEntry { date: time.Date, difficulty: Difficulty, puzzle: Text, rows: List<Text> }
 
 // `withdrawn` is left out while it's empty, so that such a file is as it was before there was one.
-data SavedCalendar { entries: List<SavedEntry>, withdrawn: List<SavedEntry>? = none }
+// So is a setting until it's given, and its second `?` tells that from a null.
+data SavedCalendar {
+  time_zone: ZoneName?? = none,
+  entries: List<SavedEntry>,
+  withdrawn: List<SavedEntry>? = none,
+} where time_zone is not some(none), "a setting can't be null"
 
 SavedCalendar is Json { is_saved = true }
+
+fn SavedCalendar.settings(self) -> Settings { Settings { time_zone: @time_zone else none } }
 
 pub data Damaged { reason: Text }
 
@@ -36,12 +44,13 @@ spec fn lists_in_order(saved: [SavedEntry], entries: [Entry]) -> Bool {
   }
 }
 
-// The file's contents are JSON for just this calendar's entries, and its withdrawn ones.
+// The file's contents are JSON for just this calendar's settings, entries and withdrawn ones.
 pub spec fn holds(contents: [u8], calendar: Calendar) -> Bool {
   opaque
   text = json.unmarked(contents)
   is_utf8(text) and any saved: SavedCalendar {
     json.means_as_saved(text, saved)
+      and saved.settings() == calendar.settings
       and lists(saved.entries, calendar.entries)
       and lists_in_order(saved.withdrawn else [], calendar.withdrawn)
   }
@@ -72,7 +81,10 @@ pub fn decode(contents: [u8]) -> Calendar {
   claim if succeeds { holds(contents, result) }
   claim every written: Calendar {
     if holds(contents, written) {
-      succeeds and result.entries == written.entries and result.withdrawn == written.withdrawn
+      succeeds
+        and result.entries == written.entries
+        and result.withdrawn == written.withdrawn
+        and result.settings == written.settings
     }
   }
 
@@ -94,6 +106,7 @@ pub fn decode(contents: [u8]) -> Calendar {
     calendar.add_withdrawn(Entry { day: entry.date.day_number(), puzzle: entry.to_puzzle() })
   }
 
+  calendar.settings = saved.settings()
   calendar
 }
 
@@ -104,7 +117,12 @@ pub fn encode(calendar: Calendar) -> List<u8> {
   var entries = calendar.entries.map((day, puzzle) => SavedEntry.of(day, puzzle))
   entries.sort_by(entry => entry.date)
   withdrawn = calendar.withdrawn.map(entry => SavedEntry.of(entry.day, entry.puzzle))
-  saved = SavedCalendar { entries, withdrawn: if withdrawn.is_empty() { none } else { withdrawn } }
+  saved = SavedCalendar {
+    time_zone: calendar.settings.time_zone.map(name => some(name)),
+    entries,
+    withdrawn: if withdrawn.is_empty() { none } else { withdrawn },
+  }
+
   concat([json.pretty(json.encode(saved)), "\n"])
 }
 
@@ -112,4 +130,5 @@ pub fn encode(calendar: Calendar) -> List<u8> {
 pub proof fn calendar_reads_back(calendar: Calendar) {
   claim decode(encode(calendar)).entries == calendar.entries
   claim decode(encode(calendar)).withdrawn == calendar.withdrawn
+  claim decode(encode(calendar)).settings == calendar.settings
 }

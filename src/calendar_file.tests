@@ -34,6 +34,7 @@ test "withdrawn entries are saved like the others, and may share a date" {
   expect calendar.withdrawn == [withdrawn, withdrawn]
   expect encode(calendar).filter(c => not c.is_space()) == contents.bytes
   expect decode(file_with_withdrawn("")).withdrawn.is_empty()
+  expect decode(`{"entries":[],"withdrawn":null}`).withdrawn.is_empty()
 }
 
 test "a damaged withdrawn entry is refused too" {
@@ -59,4 +60,14 @@ test "a field that a save would drop is refused" {
 test "a calendar that's cut short is refused" {
   whole = file_of(entry)
   expect decode(whole[..each(0..whole.size)]) fails Damaged { .. }
+}
+
+test "a saved time zone that --time-zone would refuse is damage" {
+  expect decode(`{"entries":[],"time_zone":"Asia/Tokyo"}`).settings.time_zone == "Asia/Tokyo"
+  value = each(`"Mars/Olympus"`, `"localtime"`, `""`, "9", "null")
+  expect decode("\{\"entries\":[],\"time_zone\":{value}}") fails Damaged { .. }
+}
+
+test "a misspelled setting isn't dropped" {
+  expect decode(`{"entries":[],"timezone":"Asia/Tokyo"}`) fails Damaged { .. }
 }

@@ -102,10 +102,12 @@ fn plan(take before: Calendar, puzzles: [Puzzle], request: Request, today: Day) 
       and is_on_schedule(result, puzzles, request, today)
   }
 
+  settings = request.settings(before.settings)
   rules = request.rules()
   span = request.span(today)
   pool = screen(puzzles, before, today)
-  after = planner.extended(before, pool.candidates, rules, span.first, span.last)
+  var after = planner.extended(before, pool.candidates, rules, span.first, span.last)
+  after.settings = settings
 
   // An unchanged file that has an entry's name repeats that entry, so it got no date.
   prove every day, puzzle in after.entries {
@@ -115,7 +117,7 @@ fn plan(take before: Calendar, puzzles: [Puzzle], request: Request, today: Day) 
   Outcome { pool, before, after, span, rules }
 }
 
-// A run that adds nothing leaves the file as it is, however it's laid out.
+// A run that changes nothing leaves the file as it is, however it's laid out.
 fn contents_after(outcome: Outcome, contents: [u8]) -> List<u8> {
   proved require calendar_file.holds(contents, outcome.before)
   proved require planner.keeps_entries(outcome.before.entries, outcome.after.entries)
@@ -123,7 +125,8 @@ fn contents_after(outcome: Outcome, contents: [u8]) -> List<u8> {
   claim calendar_file.holds(result, outcome.after)
 
   proof pigeonhole(outcome.before.entries.keys(), day => day, outcome.after.entries.keys())
-  if outcome.added_count() == 0 { copy contents } else { calendar_file.encode(outcome.after) }
+  is_same = outcome.added_count() == 0 and outcome.after.settings == outcome.before.settings
+  if is_same { copy contents } else { calendar_file.encode(outcome.after) }
 }
 
 data NoCalendar {}
@@ -390,7 +393,7 @@ fn give_up(
       NoCalendar(_) =>
         "{path.display()}: there's no such calendar. To start one, use `puzzles init`"
       Damaged(damage) => "{path.display()}: this isn't a valid calendar: {damage.reason}"
-      BadRequest(mistake) => "{mistake.message}"
+      BadRequest(mistake) => mistake.message()
       Refusal(refusal) => refusal.message()
       zone.UnknownZone(_) => "today's date isn't known, because the time zone in TZ isn't"
       io.Error(error) => error.unquoted()

@@ -1404,3 +1404,41 @@ test "a puzzle that has shipped to the players can't be withdrawn from further w
     }
   })
 }
+
+test "extend saves a time zone even if it adds nothing, but not in a dry run" with scenarios {
+  with_history([], () => {
+    was = read_file("cal")
+    expect run_command("extend cal pool --time-zone Asia/Tokyo --dry-run").exit_code == 1
+    expect read_file("cal") == was
+
+    for option in ["--time-zone Asia/Tokyo", "", "--time-zone Asia/Tokyo"] {
+      expect run_command("extend cal pool {option}").exit_code == 1
+      expect read_file("cal") == "\{\n  \"time_zone\": \"Asia/Tokyo\",\n  \"entries\": []\n}\n"
+    }
+  })
+}
+
+test "extend refuses an unknown time zone, or else one that isn't the calendar's" with scenarios {
+  with_pool(() => {
+    expect_refusal(
+      "extend cal pool --time-zone Asia/Tokyo --days 3000000",
+      "those dates go past the year 9999",
+    )
+    for has_zone in [false, true] {
+      if has_zone {
+        _ = run_command("extend cal pool --days 1 --time-zone Asia/Tokyo")
+      }
+
+      for name in ["Mars/Olympus", "asia/tokyo", "Asia", "JST-9", "localtime", ""] {
+        expect_refusal("extend cal pool --time-zone={name}", "{name} isn't a time zone")
+      }
+    }
+
+    for options in ["UTC", "Japan", "UTC --dry-run"] {
+      expect_refusal(
+        "extend cal pool --time-zone {options}",
+        "the calendar's time zone is Asia/Tokyo",
+      )
+    }
+  })
+}

@@ -5,6 +5,7 @@ import ./calendar { Day, GapDays, Spacing }
 import ./likeness { FewCells }
 import ./planner { Pattern, Rules }
 import ./puzzle { Difficulty }
+import ./settings { Settings, ZoneName }
 
 pub type DayCount = Int where it >= 1
 
@@ -18,10 +19,13 @@ pub data Request {
   // boards that differ in at most this many cells are kept apart
   near_cells: FewCells = default_near_cells,
   gap_days: GapDays = default_gap_days,  // by at least this many days
-  dry_run: Bool = false,                 // print the report, but don't change the calendar
+  time_zone: Text? = none,  // the players' zone, such as Asia/Tokyo, which is saved for good
+  dry_run: Bool = false,  // print the report, but don't change the calendar
 }
 
-pub Request is cli.Cli { from as "--from DATE", pattern as "--pattern LIST" }
+pub Request is cli.Cli {
+  from as "--from DATE", pattern as "--pattern LIST", time_zone as "--time-zone NAME"
+}
 
 // The options of `place` and `swap`.
 pub data Placement {
@@ -32,9 +36,24 @@ pub data Placement {
 
 pub Placement is cli.Cli
 
-pub table BadRequest | message: Str {
-  bad_pattern        | "--pattern has to be seven words with commas between them"
-  too_far            | "those dates go past the year 9999"
+pub type BadRequest = unknown_zone(given: Text) | other_zone(saved: Text) | bad_pattern | too_far
+
+pub fn BadRequest.message(self) -> Text {
+  match self {
+    :unknown_zone(given) => "{given} isn't a time zone"
+    :other_zone(saved) => "the calendar's time zone is {saved}"
+    :bad_pattern => "--pattern has to be seven words with commas between them"
+    :too_far => "those dates go past the year 9999"
+  }
+}
+
+// Returns the settings that this run goes by, and saves. A zone is never replaced, since one
+// further west would open a date that has shipped.
+pub fn Request.settings(self, saved: Settings) -> Settings {
+  given = @time_zone else return saved
+  name = ZoneName.of(given) else fail BadRequest.unknown_zone(given)
+  if saved.time_zone is some(kept) and kept != name { fail BadRequest.other_zone(kept) }
+  Settings { time_zone: name }
 }
 
 // The word of --pattern that's for this day. Day 0 was a Thursday.
