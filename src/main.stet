@@ -10,7 +10,7 @@ import ./calendar { Calendar, Day, Spacing, has_name }
 import ./calendar_file { Damaged }
 import ./planner
 import ./pool { Rejected, read_pool, read_puzzle }
-import ./promises { is_as_requested, is_on_schedule }
+import ./promises { is_as_requested, is_on_schedule, keeps_begun_dates }
 import ./puzzle { BadPuzzle, Puzzle }
 import ./report { Outcome }
 import ./request { BadRequest, Placement, Request }
@@ -158,6 +158,12 @@ fn update_calendar(path: Path, puzzles: [Puzzle], request: Request) -> Outcome {
         and is_on_schedule(outcome, puzzles, request, today)
     }
 
+    claim if succeeds {
+      last Clock.now returned now
+        and latest is some(outcome)
+        and keeps_begun_dates(outcome.before, outcome.after, now)
+    }
+
     // That last reading of the date comes once the bytes are ready, however long they took.
     claim if succeeds {
       after contents_after returned _ { local_today called }
@@ -296,6 +302,12 @@ fn amend_calendar(path: Path, amendment: Amendment) -> Amended {
         and calendar_file.holds(contents, amended.before)
         and calendar_file.holds(result, amended.after)
         and amended.is_right(amendment, today)
+    }
+
+    claim if succeeds {
+      last Clock.now returned now
+        and latest is some(amended)
+        and keeps_begun_dates(amended.before, amended.after, now)
     }
 
     claim if succeeds {

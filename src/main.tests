@@ -1442,3 +1442,61 @@ test "extend refuses an unknown time zone, or else one that isn't the calendar's
     }
   })
 }
+
+// `rule` is the zone as TZ gives it, and `minutes` is how far ahead of UTC it is in January.
+table Region | zone_name: Str       | rule: Str  | minutes: Int {
+  kiritimati | "Pacific/Kiritimati" | "LINT-14"  | 840
+  sydney     | "Australia/Sydney"   | "AEDT-11"  | 660
+  tokyo      | "Asia/Tokyo"         | "JST-9"    | 540
+  kathmandu  | "Asia/Kathmandu"     | "NPT-5:45" | 345
+  greenwich  | "UTC"                | "UTC"      | 0
+  new_york   | "America/New_York"   | "EST5"     | -300
+  pago_pago  | "Pacific/Pago_Pago"  | "SST11"    | -660
+}
+
+type MinuteOfDay = Int where 0 <= it < 1440
+type Verb = extend | list | withdraw | place | swap
+
+// A machine that's none has a TZ that isn't known.
+test "on any machine, a command goes as it would where the players are" (
+  players: Region,
+  machine: Region?,
+  minute: MinuteOfDay,
+  verb: Verb,
+  is_zone_new: Bool,
+  is_dry_run: Bool,
+  is_for_today: Bool,
+) with scenarios {
+  with_history([("2027-01-04", "heart", heart), ("2027-01-05", "star", star)], () => {
+    add_puzzle("heart", "easy", mended_heart)
+    add_puzzle("boat", "easy", boat)
+    was = read_file("cal") else panic("there's a calendar")
+    write_file("control", was)
+
+    // It's Monday 2027-01-04 for the players.
+    midnight = time.parse("2027-01-04T00:00:00Z") else panic("that's a time")
+    move_clock(midnight + 1m * (minute - players.minutes) - Clock.now())
+    date = if is_for_today { "2027-01-04" } else { "2027-01-05" }
+    dry_run = if is_dry_run { "--dry-run" } else { "" }
+    arguments = match verb {
+      :extend => "pool --days 2 --pattern easy,easy,easy,easy,easy,easy,easy {dry_run}"
+      :list => ""
+      :withdraw => copy date
+      :place => "{date} pool/{if is_for_today { "boat" } else { "heart" }}.txt {dry_run}"
+      :swap => "{date} 2027-01-06 {dry_run}"
+    }
+
+    var option = "--time-zone {players.zone_name}"
+    if not (verb is :extend and is_zone_new) {
+      write_file("cal", "\{\"time_zone\":\"{players.zone_name}\",{was[1..]}")
+      option = ""
+    }
+
+    expect run_command(
+      "TZ={machine?.rule else "Nowhere/Land"} {verb.name} cal {arguments} {option}"
+    ) == run_command("TZ={players.rule} {verb.name} control {arguments}")
+    control = calendar_file.decode(read_file("control") else panic("there's a calendar"))
+    expect saved_calendar().entries == control.entries
+    expect saved_calendar().entries.get(monday) == samples.puzzle("heart.txt", "easy", heart)
+  })
+}

@@ -1,4 +1,5 @@
 // What a command promises of the calendar that it saves, in terms of what it was asked to do.
+import tzdata
 import ./amendment { Amended, Amendment, keeps_gap }
 import ./board { Board }
 import ./calendar {
@@ -12,6 +13,23 @@ import ./request { Request }
 import ./schedule { forecast_is_on_schedule, scheduled }
 import ./screening { is_changed }
 import ./standard_form { is_repeat, same_form_means_repeat }
+
+// At that moment, the day has begun in the calendar's time zone.
+spec fn has_begun(day: Day, calendar: Calendar, now: Moment) -> Bool {
+  calendar.settings.time_zone is some(name)
+    and tzdata.load(name) is some(players)
+    and day <= players.to_local(now).date.day_number()
+}
+
+// Players keep each date that has begun for them, even an empty one. That goes for a zone that the
+// command saves, as for one that it found.
+pub spec fn keeps_begun_dates(before: Calendar, after: Calendar, now: Moment) -> Bool {
+  every day: Day {
+    if has_begun(day, before, now) or has_begun(day, after, now) {
+      after.entries.get(day) == before.entries.get(day)
+    }
+  }
+}
 
 // Entries are kept, and each date that was asked for gets a puzzle that fits, if there is one. A
 // file never fits if an entry had its name, or if its board was withdrawn.
