@@ -7,7 +7,8 @@
 
 ## Rules that must always hold
 1. Players never get the same board twice, however it's rotated, mirrored or recolored.
-2. A date that has shipped never changes, whatever the command. `extend` never changes any entry.
+2. A date that has begun in the calendar's time zone never changes, whatever the command and whoever
+   runs it. `extend` never changes any entry.
 3. Boards that differ in only a few cells, after any rotating, mirroring and recoloring, are months
    apart. Unless the options say otherwise, that's at most 3 cells and at least 90 days.
 4. `extend` gives a date a puzzle from the pool with its weekday's difficulty, or none.
@@ -25,11 +26,17 @@
 10. `extend` never gives a date to a withdrawn board, however it's rotated, mirrored or recolored.
 11. A swap makes all of its moves or none, and never loses, copies or alters a puzzle.
 12. A swap changes no date but its two, and never one that has shipped.
+13. Only `extend` changes what's saved of the zone.
 
 ## Other rules
 - The count of cells that makes boards near doesn't grow with the board, so tiny boards are nearly
   all alike.
-- A date has shipped if it's today or earlier in the machine's time zone, even if it was empty.
+- A date has shipped if it's today or earlier, even if it was empty.
+- A time zone's name is compared exactly, so `asia/tokyo` is unknown, and `Japan` differs from
+  `Asia/Tokyo`. A rule such as `JST-9` isn't a name.
+- The run that first saves a zone goes by it alone, even if the machine's date is later.
+- `extend` refuses a time zone after a missing or damaged calendar, and before a bad pattern.
+- A setting that's `null` makes the calendar damaged.
 - The background is a color, so a board and its negative are the same board.
 - A difficulty runs out on its first date that can't be filled, even if it has puzzles left that the
   spacing rule holds back.
@@ -61,8 +68,8 @@
 - The list `withdrawn` is in the order of withdrawal, and can have a date or a name more than once.
   It's left out of the file while it's empty.
 - If an imported calendar has a board on two dates, withdrawing one leaves the other in place.
-- A shipped DATE is refused before the calendar or FILE is read, so it's the error that's given even
-  if one of those is missing. So is a date that `swap` is given twice.
+- `withdraw`, `place` and `swap` report a missing or damaged calendar before any other refusal. A
+  shipped DATE comes next, and FILE isn't read for either.
 - `place` takes a FILE of any name, even one that the pool would ignore. If it's a pipe, it waits for it.
 - Placing a puzzle on the date that it already has reports it as removed, and then as placed.
 - `place` prints no line for an entry that leaves `withdrawn`. If the placed entry is later removed,

@@ -34,14 +34,23 @@ cells from the boat upside down. It's safe to run `extend` again at any time, su
 | Option | Default | Meaning |
 |-|-|-|
 | `--days N` | 28 | How many dates to cover. Those that have a puzzle keep it |
-| `--from DATE` | tomorrow | The first of them. If it's earlier than tomorrow, in local time, all `--days` count from tomorrow |
+| `--from DATE` | tomorrow | The first of them. If it's earlier than tomorrow, all `--days` count from tomorrow |
 | `--pattern LIST` | `easy,easy,medium,medium,medium,hard,hard` | The difficulties from Monday on. Any words will do |
 | `--near-cells N` | 3 | Boards that differ in at most this many cells (0 to 10) are near |
 | `--gap-days N` | 90 | Near boards are at least this many days apart (1 to 3660) |
+| `--time-zone NAME` | the calendar's, or else the machine's | The players' time zone, such as `Asia/Tokyo`, which says what day it is |
 | `--dry-run` | | Print the report, and save nothing |
 
 It exits with 0 if all the dates have a puzzle, and with 1 if one is empty or a puzzle file was
 skipped. 2 means that the run failed, and 3 that it finished but couldn't print its report.
+
+## What the calendar remembers
+`extend --time-zone Asia/Tokyo` saves the players' zone in the calendar. That run, and every later
+command, takes today from that zone, whatever the machine's. A calendar without one goes by the
+machine's. An unknown name is refused, and so is one that differs from the saved name. The zones' rules
+are built into the program, so build it with a newer Stet if the players' country changes its clocks.
+
+It's saved even if the run adds no entry, but never by a dry run or a refused one.
 
 ## Editing upcoming dates
 `puzzles list CALENDAR` prints each entry after today, by date, with its own difficulty.

@@ -62,6 +62,7 @@ pub data Amended { before: Calendar, after: Calendar, removed: List<Entry> }
 pub spec fn Amended.is_right(self, amendment: Amendment, today: Day) -> Bool {
   (was, now) = (@before.entries, @after.entries)
   amendment.is_allowed(was, today)
+    and @after.settings == @before.settings
     and (every day: Day {
       if amendment is :place(placed_on, puzzle, _) and day == placed_on {
         now.get(day) == puzzle
@@ -113,19 +114,14 @@ pub fn refuse_if_shipped(day: Day, today: Day) {
   if day <= today { fail Refusal.shipped(day) }
 }
 
-// These mistakes can be told without the calendar, and come before any other.
-pub fn Amendment.check_days(self, today: Day) {
-  refuse_if_shipped(@day(), today)
-  if self is :swap(one, another, _) and one == another { fail Refusal.given_twice(one) }
-}
-
 pub fn Amendment.apply(self, take before: Calendar, today: Day) -> Amended {
   claim succeeds == @is_allowed((old before).entries, today)
   claim if succeeds {
     identical(result.before, old before) and result.is_right(self, today)
   }
 
-  @check_days(today)
+  refuse_if_shipped(@day(), today)
+  if self is :swap(one, another, _) and one == another { fail Refusal.given_twice(one) }
   match self {
     :withdraw(day) => withdraw(before, day)
     :place(day, puzzle, spacing) => place(before, day, puzzle, spacing, today)

@@ -110,6 +110,7 @@ pub fn Calendar.without(self, days: Set<Day>) -> Calendar {
 
 pub fn Calendar.add_withdrawn(edit self, take entry: Entry) {
   claim @withdrawn == old @withdrawn + [old entry] and identical(@entries, old @entries)
+  claim @settings == old @settings
 
   @withdrawn_forms.add(standard_form(entry.puzzle.board))
   @withdrawn.push(entry)
@@ -118,7 +119,7 @@ pub fn Calendar.add_withdrawn(edit self, take entry: Entry) {
 // Takes every entry that this board repeats off the withdrawn list.
 pub fn Calendar.reinstate(edit self, board: Board) {
   claim @withdrawn == (old @withdrawn).filter(entry => not is_repeat(board, entry.puzzle.board))
-  claim identical(@entries, old @entries)
+  claim identical(@entries, old @entries) and @settings == old @settings
 
   prove every entry in @withdrawn {
     (standard_form(board) == standard_form(entry.puzzle.board))

@@ -4,6 +4,7 @@ import io
 import printf
 import system
 import time
+import tzdata
 import zone
 import ./amendment { Amended, Amendment, Refusal, refuse_if_shipped }
 import ./calendar { Calendar, Day, Spacing, has_name }
@@ -15,6 +16,7 @@ import ./puzzle { BadPuzzle, Puzzle }
 import ./report { Outcome }
 import ./request { BadRequest, Placement, Request }
 import ./screening { Changed, screen }
+import ./settings { Settings }
 
 // Extends a daily puzzle calendar from a pool of candidates.
 type Command =
@@ -36,7 +38,10 @@ claim never uses files except [files.read, io.save_new, update_calendar, amend_c
 // A new calendar is empty.
 claim before io.save_new(_, contents, _) {
   any empty: Calendar {
-    empty.entries.is_empty() and empty.withdrawn.is_empty() and calendar_file.holds(contents, empty)
+    empty.entries.is_empty()
+      and empty.withdrawn.is_empty()
+      and empty.settings == Settings {}
+      and calendar_file.holds(contents, empty)
   }
 }
 
@@ -84,11 +89,27 @@ fn init(path: Path) -> u8 {
   0
 }
 
-fn local_today() -> Day {
-  zone.local(system.time_zone()).to_local(Clock.now()).date.day_number()
+// The date in the calendar's time zone, or in the machine's if it has none.
+fn local_today(settings: Settings) -> Day {
+  players = if settings.time_zone is some(name) {
+    tzdata.load(name) else panic("a ZoneName names a zone")
+  } else {
+    zone.local(system.time_zone())
+  }
+
+  players.to_local(Clock.now()).date.day_number()
 }
 
-fn plan(take before: Calendar, puzzles: [Puzzle], request: Request, today: Day) -> Outcome {
+fn plan(
+  take before: Calendar,
+  puzzles: [Puzzle],
+  request: Request,
+  settings: Settings,
+  today: Day,
+) -> Outcome {
+  proved require request.leaves(before.settings, settings)
+  claim if succeeds { result.after.settings == settings }
+
   // No date up to today changes, even from empty to filled.
   claim if succeeds {
     every day: Day {
@@ -102,7 +123,6 @@ fn plan(take before: Calendar, puzzles: [Puzzle], request: Request, today: Day) 
       and is_on_schedule(result, puzzles, request, today)
   }
 
-  settings = request.settings(before.settings)
   rules = request.rules()
   span = request.span(today)
   pool = screen(puzzles, before, today)
@@ -150,8 +170,9 @@ fn update_calendar(path: Path, puzzles: [Puzzle], request: Request) -> Outcome {
     // This closure's result is what's saved, so the claim is about the file's own bytes.
     claim if succeeds {
       found is some(contents)
-        and last local_today returned today
         and latest is some(outcome)
+        and last local_today(used) returned today
+        and used == outcome.after.settings
         and calendar_file.holds(contents, outcome.before)
         and calendar_file.holds(result, outcome.after)
         and is_as_requested(outcome.before, outcome.after, puzzles, request, today)
@@ -171,12 +192,14 @@ fn update_calendar(path: Path, puzzles: [Puzzle], request: Request) -> Outcome {
 
     contents = found else fail NoCalendar {}
     loop {
-      today = local_today()
-      outcome = plan(calendar_file.decode(contents), puzzles, request, today)
+      before = calendar_file.decode(contents)
+      settings = request.settings(before.settings)
+      today = local_today(settings)
+      outcome = plan(before, puzzles, request, settings, today)
       updated = contents_after(outcome, contents)
 
       // If midnight has passed meanwhile, the plan may fill a date that has now shipped.
-      if local_today() != today { continue }
+      if local_today(settings) != today { continue }
       latest = outcome
       return updated
     }
@@ -187,12 +210,15 @@ fn update_calendar(path: Path, puzzles: [Puzzle], request: Request) -> Outcome {
 
 fn preview(path: Path, puzzles: [Puzzle], request: Request) -> Outcome {
   claim if succeeds {
-    last local_today returned today
+    last local_today(used) returned today
+      and used == result.after.settings
       and is_as_requested(result.before, result.after, puzzles, request, today)
       and is_on_schedule(result, puzzles, request, today)
   }
 
-  plan(read_calendar(path), puzzles, request, local_today())
+  before = read_calendar(path)
+  settings = request.settings(before.settings)
+  plan(before, puzzles, request, settings, local_today(settings))
 }
 
 fn extend(path: Path, folder: Path, request: Request) -> u8 {
@@ -278,7 +304,10 @@ fn report_dry_run() {
 fn list(path: Path) -> u8 {
   claim never uses files except [files.read]
 
-  lines = report.upcoming(read_calendar(path).entries, local_today()) catch e {
+  lines = {
+    found = read_calendar(path)
+    report.upcoming(found.entries, local_today(found.settings))
+  } catch e {
     return give_up(path, () => fail e)
   }
 
@@ -297,8 +326,9 @@ fn amend_calendar(path: Path, amendment: Amendment) -> Amended {
   io.update(path, found => {
     claim if succeeds {
       found is some(contents)
-        and last local_today returned today
         and latest is some(amended)
+        and last local_today(used) returned today
+        and used == amended.before.settings
         and calendar_file.holds(contents, amended.before)
         and calendar_file.holds(result, amended.after)
         and amended.is_right(amendment, today)
@@ -316,10 +346,11 @@ fn amend_calendar(path: Path, amendment: Amendment) -> Amended {
 
     contents = found else fail NoCalendar {}
     loop {
-      today = local_today()
-      amended = amendment.apply(calendar_file.decode(contents), today)
+      before = calendar_file.decode(contents)
+      today = local_today(before.settings)
+      amended = amendment.apply(before, today)
       updated = calendar_file.encode(amended.after)
-      if local_today() != today { continue }
+      if local_today(amended.before.settings) != today { continue }
       latest = amended
       return updated
     }
@@ -329,13 +360,7 @@ fn amend_calendar(path: Path, amendment: Amendment) -> Amended {
 }
 
 fn withdraw(path: Path, day: Day) -> u8 {
-  amended = {
-    refuse_if_shipped(day, local_today())
-    amend_calendar(path, :withdraw(day))
-  } catch e {
-    return give_up(path, () => fail e)
-  }
-
+  amended = amend_calendar(path, :withdraw(day)) catch e { return give_up(path, () => fail e) }
   print_changes(report.changes(:withdraw(day), amended))
 }
 
@@ -343,7 +368,9 @@ fn place(path: Path, day: Day, file: Path, options: Placement) -> u8 {
   claim never uses files except [files.read, amend_calendar]
   claim if options.dry_run { amend_calendar never called }
 
-  refuse_if_shipped(day, local_today()) catch e { return give_up(path, () => fail e) }
+  // FILE may be slow to read, so it comes before this run's turn, but after these refusals.
+  found = read_calendar(path) catch e { return give_up(path, () => fail e) }
+  refuse_if_shipped(day, local_today(found.settings)) catch e { return give_up(path, () => fail e) }
   puzzle = read_puzzle(file) catch e {
     return stop(failed, match e {
       BadPuzzle(problem) => "{file.display()}: {problem}"
@@ -352,7 +379,7 @@ fn place(path: Path, day: Day, file: Path, options: Placement) -> u8 {
   }
 
   spacing = Spacing { near_cells: options.near_cells, gap_days: options.gap_days }
-  amend_and_report(path, :place(day, puzzle, spacing), options.dry_run)
+  amend_and_report(path, :place(day, puzzle, spacing), options.dry_run, found)
 }
 
 fn swap_days(path: Path, one: Day, another: Day, options: Placement) -> u8 {
@@ -360,14 +387,20 @@ fn swap_days(path: Path, one: Day, another: Day, options: Placement) -> u8 {
   claim if options.dry_run { amend_calendar never called }
 
   spacing = Spacing { near_cells: options.near_cells, gap_days: options.gap_days }
-  amendment = Amendment.swap(one, another, spacing)
-  amendment.check_days(local_today()) catch e { return give_up(path, () => fail e) }
-  amend_and_report(path, amendment, options.dry_run)
+  amend_and_report(path, :swap(one, another, spacing), options.dry_run)
 }
 
-fn amend_and_report(path: Path, amendment: Amendment, is_dry_run: Bool) -> u8 {
+// A dry run goes by the calendar that was `found`, if it has been read, since it may be a pipe.
+fn amend_and_report(
+  path: Path,
+  amendment: Amendment,
+  is_dry_run: Bool,
+  take found: Calendar? = none,
+) -> u8 {
   amended = (if is_dry_run {
-    amendment.apply(read_calendar(path), local_today())
+    before = found else read_calendar(path)
+    today = local_today(before.settings)
+    amendment.apply(before, today)
   } else {
     amend_calendar(path, amendment)
   }) catch e {

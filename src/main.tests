@@ -796,17 +796,18 @@ test "a withdrawn puzzle's date and name are free for its corrected file" with s
   })
 }
 
-test "withdraw refuses a shipped date first, and then an open one" with scenarios {
+test "withdraw refuses a bad calendar, then a shipped date, and then an open one" with scenarios {
   with_broken_heart(() => {
     expect_refusal("withdraw cal 2020-01-04", "2020-01-04 has shipped")
     expect_refusal("withdraw cal 2020-01-06", "2020-01-06 has shipped")
-    expect_refusal("withdraw typo 2020-01-06", "2020-01-06 has shipped")
     expect_refusal("withdraw cal 2035-01-03", "2035-01-03 has no puzzle")
     expect run_command("withdraw cal 2035-02-30").exit_code == 2
 
     write_file("damaged", "\{}")
     for name in ["damaged", "typo"] {
-      expect run_command("withdraw {name} 2035-01-02") == run_command("extend {name} pool")
+      for date in ["2035-01-02", "2020-01-06"] {
+        expect run_command("withdraw {name} {date}") == run_command("extend {name} pool")
+      }
     }
 
     expect read_file("damaged") == "\{}" and read_file("typo") is none
@@ -1009,10 +1010,11 @@ test "place has the spacing options of extend, with the same defaults" with scen
   })
 }
 
-test "place refuses a shipped date first, and then a file that it can't use" with scenarios {
+test "place refuses a bad calendar, then a shipped date, and then a file that it can't use"
+    with scenarios {
   with_christmas(() => {
     add_puzzle("bad", "easy", "ab/abc")
-    for arguments in ["cal 2020-01-06 pool/star.txt", "typo 2020-01-06 pool/bad.txt"] {
+    for arguments in ["cal 2020-01-06 pool/star.txt", "cal 2020-01-06 pool/bad.txt"] {
       expect_refusal("place {arguments}", "2020-01-06 has shipped")
     }
 
@@ -1025,7 +1027,9 @@ test "place refuses a shipped date first, and then a file that it can't use" wit
 
     write_file("damaged", "\{}")
     for name in ["damaged", "typo"] {
-      expect run_command("place {name} 2035-12-25 pool/star.txt") == run_command("list {name}")
+      for arguments in ["2035-12-25 pool/star.txt", "2020-01-06 pool/bad.txt"] {
+        expect run_command("place {name} {arguments}") == run_command("list {name}")
+      }
     }
 
     expect read_file("damaged") == "\{}" and read_file("typo") is none
@@ -1135,9 +1139,9 @@ test "swap refuses a shipped date, then one given twice, then two open ones, and
       ("cal 2020-01-06 2020-01-04", "2020-01-04 has shipped"),
       ("cal 2020-01-05 2020-01-06", "2020-01-05 has shipped"),
       ("cal 2020-01-04 2020-01-04", "2020-01-04 has shipped"),
-      ("typo 2035-01-03 2020-01-06", "2020-01-06 has shipped"),
+      ("cal 2035-01-03 2020-01-06", "2020-01-06 has shipped"),
       ("cal 2035-01-03 2035-01-03", "2035-01-03 can't be swapped with itself"),
-      ("typo 2035-01-02 2035-01-02", "2035-01-02 can't be swapped with itself"),
+      ("cal 2035-01-02 2035-01-02", "2035-01-02 can't be swapped with itself"),
       ("cal 2035-01-03 9999-12-31", "2035-01-03 has no puzzle"),
     ] {
       for option in ["", "--dry-run"] { expect_refusal("swap {arguments} {option}", message) }
@@ -1146,7 +1150,9 @@ test "swap refuses a shipped date, then one given twice, then two open ones, and
     expect run_command("swap cal 2035-01-02 2035-02-30").exit_code == 2
     write_file("damaged", "\{}")
     for name in ["damaged", "typo"] {
-      expect run_command("swap {name} 2035-01-02 2035-01-04") == run_command("list {name}")
+      for other in ["2035-01-04", "2020-01-06", "2035-01-02"] {
+        expect run_command("swap {name} 2035-01-02 {other}") == run_command("list {name}")
+      }
     }
 
     expect read_file("damaged") == "\{}" and read_file("typo") is none
@@ -1498,5 +1504,33 @@ test "on any machine, a command goes as it would where the players are" (
     control = calendar_file.decode(read_file("control") else panic("there's a calendar"))
     expect saved_calendar().entries == control.entries
     expect saved_calendar().entries.get(monday) == samples.puzzle("heart.txt", "easy", heart)
+  })
+}
+
+test "a date that begins for the players during a command stays as it was"
+    with Fs, Disk, FileInfo, FileControl = FakeDisk.new(),
+      Env = FakeEnv.new(),
+      Clock = FakeClock.new() {
+  io.save("cal", `{"time_zone":"Asia/Tokyo","entries":[]}`)
+  midnight = time.parse("2027-01-04T00:00:00+09:00") else panic("that's a time")
+  Clock.ms = midnight.ms()
+  Clock.now.answer_next(midnight - 1s)
+  if each(true, false) {
+    expect amend_calendar("cal", place_on(monday, "star.txt", star)) fails Refusal.shipped(monday)
+  } else {
+    _ = update_calendar("cal", [samples.puzzle("ant.txt", "easy", "ab")], Request { from: none })
+  }
+
+  expect not calendar_file.decode(io.read("cal")).entries.has(monday)
+}
+
+test "of two runs at once with different time zones, one is refused" with scenarios {
+  with_pool(() => {
+    check_concurrent(
+      "extend cal pool --days 1 --time-zone Asia/Tokyo",
+      "extend cal pool --days 2 --time-zone UTC",
+    )
+    expect saved_calendar().entries.size
+      == if saved_calendar().settings.time_zone == "UTC" { 2 } else { 1 }
   })
 }

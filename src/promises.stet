@@ -42,6 +42,7 @@ pub spec fn is_as_requested(
 ) -> Bool {
   (was, now) = (before.entries, after.entries)
   keeps_entries(was, now)
+    and request.leaves(before.settings, after.settings)
     and after.withdrawn == before.withdrawn
     and adds_no_clash(was, now, request.spacing())
     and (every day, puzzle in now {

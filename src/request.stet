@@ -47,9 +47,21 @@ pub fn BadRequest.message(self) -> Text {
   }
 }
 
+// A run keeps the settings that it finds, and saves those that it's given.
+pub spec fn Request.leaves(self, was: Settings, now: Settings) -> Bool {
+  (was.time_zone is none or now.time_zone == was.time_zone)
+    and if @time_zone is some(given) {
+      now.time_zone == given
+    } else {
+      now.time_zone == was.time_zone
+    }
+}
+
 // Returns the settings that this run goes by, and saves. A zone is never replaced, since one
 // further west would open a date that has shipped.
 pub fn Request.settings(self, saved: Settings) -> Settings {
+  claim if succeeds { @leaves(saved, result) }
+
   given = @time_zone else return saved
   name = ZoneName.of(given) else fail BadRequest.unknown_zone(given)
   if saved.time_zone is some(kept) and kept != name { fail BadRequest.other_zone(kept) }

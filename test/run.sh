@@ -41,10 +41,18 @@ expect_text out '2100-01-04: removed plain.txt'
 expect_exit 0 "$PROGRAM" place calendar.json 2100-01-05 pool/outside.txt
 expect_text out '2100-01-04: removed outside.txt'
 printf 'difficulty: hard\nabcd\n' | expect_exit 0 "$PROGRAM" place calendar.json 2100-01-06 /dev/stdin
+cat calendar.json | expect_exit 0 "$PROGRAM" place /dev/stdin 2100-01-04 pool/plain.txt --dry-run --gap-days 1
 expect_exit 0 "$PROGRAM" list calendar.json
 expect_text out '2100-01-05 Tue  easy  outside.txt'
 expect_exit 0 "$PROGRAM" withdraw calendar.json 2100-01-05
 expect_text calendar.json '"withdrawn": ['
+
+# Kiritimati is always a day or two ahead of Etc/GMT+12, whose machine mustn't fill the players' today.
+expect_exit 0 "$PROGRAM" init zoned.json
+today=$(TZ=LINT-14 date +%F)
+expect_exit 1 env TZ=Etc/GMT+12 "$PROGRAM" extend zoned.json pool --time-zone Pacific/Kiritimati
+expect_exit 2 env TZ=Etc/GMT+12 "$PROGRAM" place zoned.json "$today" outside.txt
+expect_text err "$today has shipped"
 
 expect_exit 0 "$PROGRAM" --help
 expect_text out usage
