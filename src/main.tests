@@ -1534,3 +1534,66 @@ test "of two runs at once with different time zones, one is refused" with scenar
       == if saved_calendar().settings.time_zone == "UTC" { 2 } else { 1 }
   })
 }
+
+const night_house = "..B../.BBB./BBBBB/.GYG./.GKG."
+
+// The demo's two houses are one cell apart, and the first of them has 2035-01-03.
+fn with_houses(scene: fn()) {
+  with_history([("2035-01-03", "house-at-night", night_house)], () => {
+    add_puzzle("house-at-night", "medium", night_house)
+    add_puzzle("house", "medium", "..R../.RRR./RRRRR/.YYY./.YBY.")
+    scene()
+  })
+}
+
+test "a plain swap doesn't undo the spacing that extend was given" with scenarios {
+  with_houses(() => {
+    expect run_command("extend cal pool --from 2035-01-03 --days 200 --gap-days 180").exit_code == 1
+    expect saved() == "01-03 house-at-night, 07-04 house"
+    expect_refusal(
+      "swap cal 2035-07-04 2035-04-05",
+      "house.txt is near house-at-night.txt, which has 2035-01-03",
+    )
+  })
+}
+
+test "a plain extend keeps to the saved spacing, even after place was given another"
+    with scenarios {
+  with_houses(() => {
+    options = "--from 2035-01-03 --days 1 --gap-days 180 --time-zone Asia/Tokyo"
+    expect run_command("extend cal pool {options}") == CommandResult {
+      stdout: """
+        2035-01-03 to 2035-01-03: 0 added, 0 empty
+
+        easy    0 unused  runs out on 2035-01-08
+        medium  1 unused  runs out on 2035-01-04, with 1 held back for spacing
+        hard    0 unused  runs out on 2035-01-06
+
+        """,
+    }
+
+    expect run_command("extend cal pool --from 2035-04-04 --days 1") == CommandResult {
+      exit_code: 1,
+      stdout: """
+        2035-04-04 Wed  medium  EMPTY
+        2035-04-04 to 2035-04-04: 0 added, 1 empty
+
+        easy    0 unused  runs out on 2035-04-09
+        medium  1 unused  runs out on 2035-04-04, with 1 held back for spacing
+        hard    0 unused  runs out on 2035-04-07
+
+        """,
+    }
+
+    expect run_command("place cal 2035-02-02 pool/house.txt --gap-days 30")
+      == CommandResult { stdout: "2035-02-02: placed house.txt\n" }
+    expect_refusal(
+      "swap cal 2035-02-02 2035-07-01",
+      "house.txt is near house-at-night.txt, which has 2035-01-03",
+    )
+    expect_refusal(
+      "extend cal pool --from 2035-07-04 --days 1 --time-zone UTC",
+      "the calendar's time zone is Asia/Tokyo",
+    )
+  })
+}
