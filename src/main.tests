@@ -559,9 +559,17 @@ fn write_pool(folder: Str, files: [Puzzle]) {
   }
 }
 
-fn options_of(case: Case) -> Text {
-  "--pattern {case.week.map(level => level.name).join(",")} "
-    + "--near-cells {case.near_cells} --gap-days {case.gap_days}"
+fn options_of(case: Case) -> Text { "{pattern_of(case)} {words_of(spacing_of(case))}" }
+
+fn pattern_of(case: Case) -> Text { "--pattern {case.week.map(level => level.name).join(",")}" }
+
+fn spacing_of(case: Case) -> model.Options {
+  model.Options { near_cells: case.near_cells, gap_days: case.gap_days }
+}
+
+fn words_of(given: model.Options) -> Text {
+  (given.near_cells.map(cells => "--near-cells {cells} ") else "")
+    + (given.gap_days.map(days => "--gap-days {days}") else "")
 }
 
 test "changed files are reported, and otherwise a run goes as if they weren't there" (case: Case)
@@ -615,7 +623,8 @@ test "as days pass, each run saves and reports what the slow model gives" (
       result = run_command("extend cal pool --days {run.days} {options_of(case)}")
       pool = case.pool().filter(file => model.changed_since(entries, file) is none)
       candidates = pool.filter(file => not model.is_withdrawn(withdrawn, file))
-      expected = model.filled(entries, candidates, case, first, first + run.days - 1)
+      expected =
+        model.filled(entries, candidates, case, case.rules().spacing, first, first + run.days - 1)
       expect saved_calendar().entries == expected and saved_calendar().withdrawn == withdrawn
 
       open = List.filled_by(run.days, at => first + at).filter(number => not entries.has(number))
@@ -1287,25 +1296,28 @@ fn expect_as_model(command: Str, in_model: fn() -> Text fails model.Refused) {
   expect run_command(command) == CommandResult { stdout }
 }
 
-// Takes the steps with the real program and with the model, and passes on each change.
-fn take_steps(case: Case, steps: [Step], check: fn(Step, Day, Calendar, Calendar)) {
+// Takes the steps with the real program and with the model, and passes on each change. `options`
+// gives the spacing options of each step, by its position.
+fn take_steps(
+  case: Case,
+  steps: [Step],
+  options: fn(Int) -> model.Options,
+  check: fn(Step, Day, Calendar, Calendar),
+) {
   move_clock((time.parse("2027-01-03T12:00:00Z") else panic("that's a time")) - Clock.now())
   write_file("cal", calendar_file.encode(case.calendar()))
   write_pool("pool", case.pool())
-  spacing = "--near-cells {case.near_cells} --gap-days {case.gap_days}"
   var state = model.State { entries: case.calendar().entries, withdrawn: case.calendar().withdrawn }
   var today = monday - 1
-  for step in steps {
+  for at, step in steps {
+    given = options(at)
+    (words, spacing) = (words_of(given), state.spacing(given))
     was = saved_calendar()
     match step {
       :extend(days) => {
-        expect run_command("extend cal pool --days {days} {options_of(case)}").exit_code <= 1
-        candidates = case.pool().filter(file => {
-          model.changed_since(state.entries, file) is none
-            and not model.is_withdrawn(state.withdrawn, file)
-        })
-
-        state.entries = model.filled(state.entries, candidates, case, today + 1, today + days)
+        expect run_command("extend cal pool --days {days} {pattern_of(case)} {words}").exit_code
+          <= 1
+        state.extend(days, case, given, today)
       }
       :withdraw(ahead) => {
         date = time.Date.from_day_number(today + ahead)
@@ -1316,14 +1328,14 @@ fn take_steps(case: Case, steps: [Step], check: fn(Step, Day, Calendar, Calendar
         file = Puzzle { name: samples.file_name(number), difficulty: "festive", board }
         write_pool("extra", [file])
         date = time.Date.from_day_number(today + ahead)
-        expect_as_model("place cal {date} extra/{file.name} {spacing}", () => {
-          state.place(today + ahead, file, case, today)
+        expect_as_model("place cal {date} extra/{file.name} {words}", () => {
+          state.place(today + ahead, file, spacing, today)
         })
       }
       :swap(one, another) => {
         dates = [one, another].map(ahead => "{time.Date.from_day_number(today + ahead)}").join(" ")
-        expect_as_model("swap cal {dates} {spacing}", () => {
-          state.swap(today + one, today + another, case, today)
+        expect_as_model("swap cal {dates} {words}", () => {
+          state.swap(today + one, today + another, spacing, today)
         })
       }
       :sleep => {
@@ -1340,32 +1352,54 @@ fn take_steps(case: Case, steps: [Step], check: fn(Step, Day, Calendar, Calendar
 
 test "any mix of commands does what the slow model does" (case: Case, steps: [Step; 10])
     with scenarios {
-  with_tool(() => take_steps(case, steps, (_, today, _, now) => {
-    upcoming = now.entries.keys().filter(number => number > today).sorted()
-    expect run_command("list cal").stdout.lines().map(line => copy line[..10])
-      == upcoming.map(number => "{time.Date.from_day_number(number)}")
-  }))
+  with_tool(
+    () => take_steps(
+      case,
+      steps,
+      _ => spacing_of(case),
+      (_, today, _, now) => {
+        upcoming = now.entries.keys().filter(number => number > today).sorted()
+        expect run_command("list cal").stdout.lines().map(line => copy line[..10])
+          == upcoming.map(number => "{time.Date.from_day_number(number)}")
+      },
+    )
+  )
+}
+
+test "whichever spacing options each command is given, it does what the slow model does" (
+  case: Case,
+  steps: [Step; 10],
+  options: [model.Options; 10],
+) with scenarios {
+  with_tool(() => take_steps(case, steps, at => options[at], (_, _, _, _) => {}))
 }
 
 test "from an empty calendar, no mix of commands harms a player" (case: Case, steps: [Step; 10])
     with scenarios {
-  with_tool(() => take_steps(Case { ..case, published: [] }, steps, (step, today, was, now) => {
-    expect now.entries.filter((number, _) => number <= today)
-      == was.entries.filter((number, _) => number <= today)
-    for number, entry in now.entries {
-      if step is :extend(_) and not was.entries.has(number) {
-        expect not model.is_withdrawn(was.withdrawn, entry)
-      }
+  with_tool(
+    () => take_steps(
+      Case { ..case, published: [] },
+      steps,
+      _ => spacing_of(case),
+      (step, today, was, now) => {
+        expect now.entries.filter((number, _) => number <= today)
+          == was.entries.filter((number, _) => number <= today)
+        for number, entry in now.entries {
+          if step is :extend(_) and not was.entries.has(number) {
+            expect not model.is_withdrawn(was.withdrawn, entry)
+          }
 
-      for other_number, other in now.entries {
-        if other_number == number { continue }
-        expect entry.name != other.name
-        cells = model.distance(entry.board, other.board) else continue
-        expect cells > 0
-          and (cells > case.near_cells or (number - other_number).abs() >= case.gap_days)
-      }
-    }
-  }))
+          for other_number, other in now.entries {
+            if other_number == number { continue }
+            expect entry.name != other.name
+            cells = model.distance(entry.board, other.board) else continue
+            expect cells > 0
+              and (cells > case.near_cells or (number - other_number).abs() >= case.gap_days)
+          }
+        }
+      },
+    )
+  )
 }
 
 // A mix of commands seldom has a swap that the spacing decides, so this tries each entry on each
@@ -1376,7 +1410,7 @@ test "each swap does what the slow model does, and brings no near boards togethe
     for another in today..=monday + 16 {
       var state = model.State { entries: was.entries, withdrawn: was.withdrawn }
       amendment = Amendment.swap(one, another, case.rules().spacing)
-      expected = state.swap(one, another, case, today) catch e { e.message }
+      expected = state.swap(one, another, case.rules().spacing, today) catch e { e.message }
       amended = amendment.apply(was, today) catch refused {
         expect refused.message() == expected
         continue
@@ -1595,5 +1629,61 @@ test "a plain extend keeps to the saved spacing, even after place was given anot
       "extend cal pool --from 2035-07-04 --days 1 --time-zone UTC",
       "the calendar's time zone is Asia/Tokyo",
     )
+  })
+}
+
+type SpacedVerb = extend | place | swap
+
+// A board of 5 by 5 that differs from a blank one in this many cells.
+fn speckled(cells: Int) -> Text {
+  List
+    .filled_by(5, row => {
+      List.filled_by(5, column => if row * 5 + column < cells { "b" } else { "a" }).join("")
+    })
+    .join("/")
+}
+
+// Mixes of commands seldom turn on the spacing, so this tries a board just inside or outside it.
+test "a command keeps to the spacing that it's given, or else to the last that extend was" (
+  earlier: [(SpacedVerb, model.Options); 3],
+  verb: SpacedVerb,
+  given: model.Options,
+  is_near: Bool,
+  is_close: Bool,
+) with scenarios {
+  with_history([("2035-01-01", "blank", speckled(0))], () => {
+    write_file("star.txt", "difficulty: easy\nab")
+    expect run_command("place cal 2100-01-01 star.txt").exit_code == 0
+    var state = model.State { entries: Map(), withdrawn: [] }
+    for (earlier_verb, options) in earlier {
+      arguments = match earlier_verb {
+        :extend => "pool --from 2035-01-01 --days 1"
+        :place => "2100-01-01 star.txt"
+        :swap => "2100-01-01 2100-01-02"
+      }
+
+      expect run_command("{earlier_verb.name} cal {arguments} {words_of(options)}").exit_code == 0
+      if earlier_verb is :extend { state.save(options) }
+    }
+
+    spacing = state.spacing(given)
+    cells = max(1, if is_near { spacing.near_cells } else { spacing.near_cells + 1 })
+    days = max(1, if is_close { spacing.gap_days - 1 } else { spacing.gap_days })
+    number = saved_calendar().entries.keys()[0] + days
+    date = time.Date.from_day_number(number)
+    add_puzzle("new", "easy", speckled(cells))
+    if verb is :swap {
+      expect run_command("place cal 2200-01-01 pool/new.txt").exit_code == 0
+    }
+
+    arguments = match verb {
+      :extend => "pool --from {date} --days 1 --pattern easy,easy,easy,easy,easy,easy,easy"
+      :place => "{date} pool/new.txt"
+      :swap => "{date} 2200-01-01"
+    }
+
+    _ = run_command("{verb.name} cal {arguments} {words_of(given)}")
+    expect saved_calendar().entries.has(number)
+      == (cells > spacing.near_cells or days >= spacing.gap_days)
   })
 }

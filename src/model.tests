@@ -2,7 +2,8 @@
 // code's functions.
 import time
 import ./board { Board }
-import ./calendar { Day, Entries, Entry }
+import ./calendar { Day, Entries, Entry, GapDays, Spacing }
+import ./likeness { FewCells }
 import ./puzzle { Puzzle }
 import ./samples { Case, monday }
 
@@ -65,7 +66,14 @@ pub fn is_withdrawn(withdrawn: [Entry], file: Puzzle) -> Bool {
 }
 
 // Returns the entries once each open day from `first` to `last` has the first puzzle that fits it.
-pub fn filled(was: Entries, pool: [Puzzle], case: Case, first: Day, last: Day) -> Entries {
+pub fn filled(
+  was: Entries,
+  pool: [Puzzle],
+  case: Case,
+  spacing: Spacing,
+  first: Day,
+  last: Day,
+) -> Entries {
   var entries = copy was
   for day in first..=last {
     if entries.has(day) { continue }
@@ -73,7 +81,7 @@ pub fn filled(was: Entries, pool: [Puzzle], case: Case, first: Day, last: Day) -
       candidate.difficulty == case.week[(day - monday).floor_mod(7)].name
         and entries.all((other_day, other) => {
           cells = distance(candidate.board, other.board) else return true
-          cells > 0 and (cells > case.near_cells or (day - other_day).abs() >= case.gap_days)
+          cells > 0 and (cells > spacing.near_cells or (day - other_day).abs() >= spacing.gap_days)
         })
     })
 
@@ -83,8 +91,35 @@ pub fn filled(was: Entries, pool: [Puzzle], case: Case, first: Day, last: Day) -
   entries
 }
 
+// The spacing options of a command, or those that a calendar has saved.
+pub data Options { near_cells: FewCells? = none, gap_days: GapDays? = none }
+
 // What the calendar's file holds.
-pub data State { entries: Entries, withdrawn: List<Entry> }
+pub data State { entries: Entries, withdrawn: List<Entry>, saved: Options = Options {} }
+
+pub fn State.spacing(self, given: Options) -> Spacing {
+  var spacing = Spacing { near_cells: 3, gap_days: 90 }
+  for options in [@saved, given] {
+    if options.near_cells is some(cells) { spacing.near_cells = cells }
+    if options.gap_days is some(days) { spacing.gap_days = days }
+  }
+
+  spacing
+}
+
+pub fn State.save(edit self, given: Options) {
+  if given.near_cells is not none { @saved.near_cells = given.near_cells }
+  if given.gap_days is not none { @saved.gap_days = given.gap_days }
+}
+
+pub fn State.extend(edit self, days: Int, case: Case, given: Options, today: Day) {
+  @save(given)
+  candidates = case.pool().filter(file => {
+    changed_since(@entries, file) is none and not is_withdrawn(@withdrawn, file)
+  })
+
+  @entries = filled(@entries, candidates, case, @spacing(given), today + 1, today + days)
+}
 
 pub data Refused { message: Text }
 
@@ -99,7 +134,7 @@ pub fn State.withdraw(edit self, day: Day, today: Day) -> Text {
 }
 
 // Returns what `place` prints.
-pub fn State.place(edit self, day: Day, file: Puzzle, case: Case, today: Day) -> Text {
+pub fn State.place(edit self, day: Day, file: Puzzle, spacing: Spacing, today: Day) -> Text {
   if day <= today { fail Refused { message: "{date(day)} has shipped" } }
 
   // Each refusal replaces any of its kind from an earlier day.
@@ -125,7 +160,7 @@ pub fn State.place(edit self, day: Day, file: Puzzle, case: Case, today: Day) ->
       repeat = "{file.name} repeats {other.name}, which has {date(other_day)}"
     }
 
-    if cells <= case.near_cells and (day - other_day).abs() < case.gap_days {
+    if cells <= spacing.near_cells and (day - other_day).abs() < spacing.gap_days {
       near = "{file.name} is near {other.name}, which has {date(other_day)}"
     }
   }
@@ -138,7 +173,7 @@ pub fn State.place(edit self, day: Day, file: Puzzle, case: Case, today: Day) ->
 }
 
 // Returns what `swap` prints.
-pub fn State.swap(edit self, one: Day, another: Day, case: Case, today: Day) -> Text {
+pub fn State.swap(edit self, one: Day, another: Day, spacing: Spacing, today: Day) -> Text {
   days = [one, another].sorted()
   for day in days {
     if day <= today { fail Refused { message: "{date(day)} has shipped" } }
@@ -161,7 +196,7 @@ pub fn State.swap(edit self, one: Day, another: Day, case: Case, today: Day) -> 
     for other_day in others.reversed() {
       other = @entries[other_day]
       cells = distance(moved.board, other.board) else continue
-      if cells <= case.near_cells and (to - other_day).abs() < case.gap_days {
+      if cells <= spacing.near_cells and (to - other_day).abs() < spacing.gap_days {
         fail Refused { message: "{moved.name} is near {other.name}, which has {date(other_day)}" }
       }
     }

@@ -41,7 +41,14 @@ test "an empty pool fills nothing" {
 }
 
 test "the calendar is the one that a slow model makes" (case: Case) {
-  expected = model.filled(case.calendar().entries, case.pool(), case, monday, monday + 13)
+  expected = model.filled(
+    case.calendar().entries,
+    case.pool(),
+    case,
+    case.rules().spacing,
+    monday,
+    monday + 13,
+  )
   expect extended(case.calendar(), case.pool(), case.rules(), monday, monday + 13).entries
     == expected
 }
