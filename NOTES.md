@@ -1,16 +1,15 @@
 # Notes
 
 ## Open questions about the spec
-- May a swap put a board within the gap of a near one? The ticket on `swap` doesn't list that as a
-  mistake, but it would break rule 3. So for now such a swap is refused, as `place` would refuse it.
-  The spacing isn't saved, so `swap` takes `--near-cells` and `--gap-days` too, with the same defaults.
+None.
 
 ## Rules that must always hold
 1. Players never get the same board twice, however it's rotated, mirrored or recolored.
 2. A date that has begun in the calendar's time zone never changes, whatever the command and whoever
    runs it. `extend` never changes any entry.
 3. Boards that differ in only a few cells, after any rotating, mirroring and recoloring, are months
-   apart. Unless the options say otherwise, that's at most 3 cells and at least 90 days.
+   apart. Unless the options or the calendar say otherwise, that's at most 3 cells and at least
+   90 days.
 4. `extend` gives a date a puzzle from the pool with its weekday's difficulty, or none.
 5. `extend` leaves a date empty only if no candidate qualifies, and it's then reported.
 6. A crash, or two runs at once, never damages the calendar. A command makes all of its change or
@@ -26,7 +25,8 @@
 10. `extend` never gives a date to a withdrawn board, however it's rotated, mirrored or recolored.
 11. A swap makes all of its moves or none, and never loses, copies or alters a puzzle.
 12. A swap changes no date but its two, and never one that has shipped.
-13. Only `extend` changes what's saved of the zone.
+13. Only `extend` changes what's saved of the zone and the spacing.
+14. A command that's given no spacing keeps to the calendar's.
 
 ## Other rules
 - The count of cells that makes boards near doesn't grow with the board, so tiny boards are nearly
@@ -64,7 +64,8 @@
   carriage returns, with any spaces and tabs, is blank too.
 - Only `init` makes a calendar, and it never replaces a file.
 - A calendar that's damaged, or has a field that this program doesn't know, is refused and left alone.
-- The options aren't saved. Changing them affects only the entries that are added afterward.
+- A new spacing or pattern affects only the entries that are added or moved afterward.
+- A spacing option is saved even if it equals the default. It can be replaced, but not removed.
 - The list `withdrawn` is in the order of withdrawal, and can have a date or a name more than once.
   It's left out of the file while it's empty.
 - If an imported calendar has a board on two dates, withdrawing one leaves the other in place.

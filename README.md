@@ -36,8 +36,8 @@ cells from the boat upside down. It's safe to run `extend` again at any time, su
 | `--days N` | 28 | How many dates to cover. Those that have a puzzle keep it |
 | `--from DATE` | tomorrow | The first of them. If it's earlier than tomorrow, all `--days` count from tomorrow |
 | `--pattern LIST` | `easy,easy,medium,medium,medium,hard,hard` | The difficulties from Monday on. Any words will do |
-| `--near-cells N` | 3 | Boards that differ in at most this many cells (0 to 10) are near |
-| `--gap-days N` | 90 | Near boards are at least this many days apart (1 to 3660) |
+| `--near-cells N` | the calendar's, or else 3 | Boards that differ in at most this many cells (0 to 10) are near |
+| `--gap-days N` | the calendar's, or else 90 | Near boards are at least this many days apart (1 to 3660) |
 | `--time-zone NAME` | the calendar's, or else the machine's | The players' time zone, such as `Asia/Tokyo`, which says what day it is |
 | `--dry-run` | | Print the report, and save nothing |
 
@@ -50,7 +50,12 @@ command, takes today from that zone, whatever the machine's. A calendar without 
 machine's. An unknown name is refused, and so is one that differs from the saved name. The zones' rules
 are built into the program, so build it with a newer Stet if the players' country changes its clocks.
 
-It's saved even if the run adds no entry, but never by a dry run or a refused one.
+`extend` also saves each of `--near-cells` and `--gap-days` that it's given, in place of any saved before,
+and a command that isn't given one uses the saved value. Given to `place` or `swap`, they count for that
+command alone.
+
+These three are saved even if the run adds no entry, but never by a dry run or a refused one. No other
+option is saved.
 
 ## Editing upcoming dates
 `puzzles list CALENDAR` prints each entry after today, by date, with its own difficulty.
@@ -82,8 +87,7 @@ the other's entry moves there, and leaves its own date open. It prints a line fo
     2035-01-04: moved heart.txt from 2035-01-02
 
 It's refused if a date has shipped, else if a date is given twice, else if both are open, else if an entry
-would land within the gap of a near board on any other date. It takes the same options as `place`, so if
-you give `extend` a spacing of your own, give it to `swap` too.
+would land within the gap of a near board on any other date. It takes the same options as `place`.
 
 These four commands exit with 0, with 2 if they're refused or fail, and with 3 if their output is lost.
 `withdraw`, `place` and `swap` print their lines after the save, so if one is killed or its disk fails,
@@ -108,8 +112,10 @@ A file that's cut short after a whole row can't be told from a smaller board, an
 one. So write each file elsewhere on the same disk, and then move it into the pool.
 
 The calendar is JSON, with a `date`, `difficulty`, `puzzle` (the file's name) and `rows` for each of
-its `entries`, and for any that are `withdrawn`. It's the only record of what has been published,
-so keep its old entries. A pool of 10,000 boards of 10 by 10 takes a few seconds, or about two minutes
+its `entries`, and for any that are `withdrawn`. Beside them are `time_zone`, `near_cells` and `gap_days`,
+each left out until it's given. A value that its option would refuse makes the calendar damaged.
+The calendar is the only record of what has been published, so keep its old entries.
+A pool of 10,000 boards of 10 by 10 takes a few seconds, or about two minutes
 at the widest spacing.
 
 Editing a file doesn't correct its entry. If `entries` has any with a file's name, shipped or

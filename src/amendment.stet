@@ -3,13 +3,14 @@ import time
 import ./calendar { Calendar, Day, Entries, Entry, Spacing, clashes, has_name, is_blocked }
 import ./likeness { is_near }
 import ./puzzle { Puzzle }
+import ./settings { GivenSpacing }
 import ./standard_form { is_repeat, same_form_means_repeat, standard_form }
 
 // A swap's days may come in either order.
 pub type Amendment =
   | withdraw(day: Day)
-  | place(day: Day, puzzle: Puzzle, spacing: Spacing)
-  | swap(one: Day, another: Day, spacing: Spacing)
+  | place(day: Day, puzzle: Puzzle, given: GivenSpacing)
+  | swap(one: Day, another: Day, given: GivenSpacing)
 
 // The earliest day that it names.
 pub fn Amendment.day(self) -> Day {
@@ -22,25 +23,32 @@ pub fn Amendment.day(self) -> Day {
 // The amendment takes this entry off its day.
 pub spec fn Amendment.removes(self, day: Day, entry: Puzzle, today: Day) -> Bool {
   match self {
-    :withdraw(given) => day == given
-    :place(given, puzzle, _) => day == given or (day > today and entry.name == puzzle.name)
+    :withdraw(named) => day == named
+    :place(named, puzzle, _) => day == named or (day > today and entry.name == puzzle.name)
     :swap(one, another, _) => day == one or day == another
   }
 }
 
 // A puzzle that's placed is judged against the entries that would remain.
-pub spec fn Amendment.is_allowed(self, entries: Entries, today: Day) -> Bool {
+pub spec fn Amendment.is_allowed(self, calendar: Calendar, today: Day) -> Bool {
+  entries = calendar.entries
   @day() > today and match self {
     :withdraw(day) => entries.has(day)
-    :place(day, puzzle, spacing) => every other_day, other in entries {
+    :place(day, puzzle, given) => every other_day, other in entries {
       @removes(other_day, other, today)
         or (other.name != puzzle.name
-          and not clashes(day, puzzle.board, other_day, other.board, spacing))
+          and not clashes(
+            day,
+            puzzle.board,
+            other_day,
+            other.board,
+            calendar.settings.spacing(given),
+          ))
     }
-    :swap(one, another, spacing) => one != another
+    :swap(one, another, given) => one != another
       and (entries.has(one) or entries.has(another))
-      and keeps_gap(entries, one, another, spacing)
-      and keeps_gap(entries, another, one, spacing)
+      and keeps_gap(entries, one, another, calendar.settings.spacing(given))
+      and keeps_gap(entries, another, one, calendar.settings.spacing(given))
   }
 }
 
@@ -61,7 +69,7 @@ pub data Amended { before: Calendar, after: Calendar, removed: List<Entry> }
 // The amendment was allowed, and it was made in full, with nothing else changed.
 pub spec fn Amended.is_right(self, amendment: Amendment, today: Day) -> Bool {
   (was, now) = (@before.entries, @after.entries)
-  amendment.is_allowed(was, today)
+  amendment.is_allowed(@before, today)
     and @after.settings == @before.settings
     and (every day: Day {
       if amendment is :place(placed_on, puzzle, _) and day == placed_on {
@@ -115,7 +123,7 @@ pub fn refuse_if_shipped(day: Day, today: Day) {
 }
 
 pub fn Amendment.apply(self, take before: Calendar, today: Day) -> Amended {
-  claim succeeds == @is_allowed((old before).entries, today)
+  claim succeeds == @is_allowed(old before, today)
   claim if succeeds {
     identical(result.before, old before) and result.is_right(self, today)
   }
@@ -124,8 +132,8 @@ pub fn Amendment.apply(self, take before: Calendar, today: Day) -> Amended {
   if self is :swap(one, another, _) and one == another { fail Refusal.given_twice(one) }
   match self {
     :withdraw(day) => withdraw(before, day)
-    :place(day, puzzle, spacing) => place(before, day, puzzle, spacing, today)
-    :swap(one, another, spacing) => exchange(before, min(one, another), max(one, another), spacing)
+    :place(day, puzzle, given) => place(before, day, puzzle, given, today)
+    :swap(one, another, given) => exchange(before, min(one, another), max(one, another), given)
   }
 }
 
@@ -136,11 +144,17 @@ fn withdraw(take before: Calendar, day: Day) -> Amended {
   Amended { before, after, removed: [entry] }
 }
 
-fn place(take before: Calendar, day: Day, puzzle: Puzzle, spacing: Spacing, today: Day) -> Amended {
-  spec amendment = Amendment.place(day, puzzle, spacing)
+fn place(
+  take before: Calendar,
+  day: Day,
+  puzzle: Puzzle,
+  given: GivenSpacing,
+  today: Day,
+) -> Amended {
+  spec amendment = Amendment.place(day, puzzle, given)
 
   proved require day > today
-  claim succeeds == amendment.is_allowed((old before).entries, today)
+  claim succeeds == amendment.is_allowed(old before, today)
   claim if succeeds {
     identical(result.before, old before) and result.is_right(amendment, today)
   }
@@ -165,6 +179,7 @@ fn place(take before: Calendar, day: Day, puzzle: Puzzle, spacing: Spacing, toda
     entries.get(other_day) == other and not amendment.removes(other_day, other, today)
   }
 
+  spacing = before.settings.spacing(given)
   if obstacle(after, day, puzzle, spacing) is some(refusal) { fail refusal }
   after.reinstate(puzzle.board)
   after.add(day, puzzle)
@@ -203,15 +218,13 @@ fn obstacle(rest: Calendar, day: Day, puzzle: Puzzle, spacing: Spacing) -> Refus
 }
 
 // The entries that move stay as far apart as they were, so each is judged only against the rest.
-fn exchange(take before: Calendar, earlier: Day, later: Day, spacing: Spacing) -> Amended {
-  spec amendment = Amendment.swap(earlier, later, spacing)
+fn exchange(take before: Calendar, earlier: Day, later: Day, given: GivenSpacing) -> Amended {
+  spec amendment = Amendment.swap(earlier, later, given)
 
   // Any day before both of them will do for today.
   proved require earlier < later
   claim every today: Day {
-    if today < earlier {
-      succeeds == amendment.is_allowed((old before).entries, today)
-    }
+    if today < earlier { succeeds == amendment.is_allowed(old before, today) }
   }
 
   claim if succeeds {
@@ -233,6 +246,7 @@ fn exchange(take before: Calendar, earlier: Day, later: Day, spacing: Spacing) -
     entries.get(day) == other and day != earlier and day != later
   }
 
+  spacing = before.settings.spacing(given)
   refuse_if_near(after, earlier, entries.get(later), spacing)
   refuse_if_near(after, later, entries.get(earlier), spacing)
   if entries.get(later) is some(puzzle) { after.add(earlier, puzzle) }

@@ -2,7 +2,8 @@
 import json { Json }
 import time
 import ./board { Board }
-import ./calendar { Calendar, Day, Entries, Entry }
+import ./calendar { Calendar, Day, Entries, Entry, GapDays }
+import ./likeness { FewCells }
 import ./puzzle { Difficulty, Puzzle }
 import ./settings { Settings, ZoneName }
 
@@ -12,13 +13,23 @@ data SavedEntry { date: time.Date, difficulty: Difficulty, puzzle: Text, rows: L
 // So is a setting until it's given, and its second `?` tells that from a null.
 data SavedCalendar {
   time_zone: ZoneName?? = none,
+  near_cells: FewCells?? = none,
+  gap_days: GapDays?? = none,
   entries: List<SavedEntry>,
   withdrawn: List<SavedEntry>? = none,
-} where time_zone is not some(none), "a setting can't be null"
+}
+  where time_zone is not some(none) and near_cells is not some(none) and gap_days is not some(none),
+    "a setting can't be null"
 
 SavedCalendar is Json { is_saved = true }
 
-fn SavedCalendar.settings(self) -> Settings { Settings { time_zone: @time_zone else none } }
+fn SavedCalendar.settings(self) -> Settings {
+  Settings {
+    time_zone: @time_zone else none,
+    near_cells: @near_cells else none,
+    gap_days: @gap_days else none,
+  }
+}
 
 pub data Damaged { reason: Text }
 
@@ -119,6 +130,8 @@ pub fn encode(calendar: Calendar) -> List<u8> {
   withdrawn = calendar.withdrawn.map(entry => SavedEntry.of(entry.day, entry.puzzle))
   saved = SavedCalendar {
     time_zone: calendar.settings.time_zone.map(name => some(name)),
+    near_cells: calendar.settings.near_cells.map(cells => some(cells)),
+    gap_days: calendar.settings.gap_days.map(days => some(days)),
     entries,
     withdrawn: if withdrawn.is_empty() { none } else { withdrawn },
   }

@@ -62,10 +62,28 @@ test "a calendar that's cut short is refused" {
   expect decode(whole[..each(0..whole.size)]) fails Damaged { .. }
 }
 
-test "a saved time zone that --time-zone would refuse is damage" {
-  expect decode(`{"entries":[],"time_zone":"Asia/Tokyo"}`).settings.time_zone == "Asia/Tokyo"
-  value = each(`"Mars/Olympus"`, `"localtime"`, `""`, "9", "null")
-  expect decode("\{\"entries\":[],\"time_zone\":{value}}") fails Damaged { .. }
+test "each setting is beside the entries, and is left out until it's given" {
+  (fields, settings) = each(
+    (`"time_zone":"Asia/Tokyo"`, Settings { time_zone: "Asia/Tokyo" }),
+    (`"near_cells":0`, Settings { near_cells: 0 }),
+    (`"gap_days":1`, Settings { gap_days: 1 }),
+    (`"near_cells":10,"gap_days":3660`, Settings { near_cells: 10, gap_days: 3660 }),
+  )
+  contents = "\{{fields},\"entries\":[]}"
+  expect decode(contents).settings == settings
+  expect encode(decode(contents)).filter(c => not c.is_space()) == contents.bytes
+}
+
+test "a saved value that its option would refuse is damage" {
+  for (name, values) in [
+    ("time_zone", `"Mars/Olympus" "localtime" "" 9 null`),
+    ("near_cells", `-1 11 2.5 "three" true null`),
+    ("gap_days", `0 3661 90.5 "" [] null`),
+  ] {
+    for value in values.words() {
+      expect decode("\{\"entries\":[],\"{name}\":{value}}") fails Damaged { .. }
+    }
+  }
 }
 
 test "a misspelled setting isn't dropped" {

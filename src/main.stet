@@ -7,7 +7,7 @@ import time
 import tzdata
 import zone
 import ./amendment { Amended, Amendment, Refusal, refuse_if_shipped }
-import ./calendar { Calendar, Day, Spacing, has_name }
+import ./calendar { Calendar, Day, has_name }
 import ./calendar_file { Damaged }
 import ./planner
 import ./pool { Rejected, read_pool, read_puzzle }
@@ -16,7 +16,7 @@ import ./puzzle { BadPuzzle, Puzzle }
 import ./report { Outcome }
 import ./request { BadRequest, Placement, Request }
 import ./screening { Changed, screen }
-import ./settings { Settings }
+import ./settings { GivenSpacing, Settings }
 
 // Extends a daily puzzle calendar from a pool of candidates.
 type Command =
@@ -61,16 +61,16 @@ claim before amend_calendar(_, amendment) {
   any cli.read<Command>(_, _, _, _, _) returned command {
     match amendment {
       :withdraw(day) => command is :withdraw(_, date) and day == date.day_number()
-      :place(day, puzzle, spacing) => command is :place(_, date, _, options)
+      :place(day, puzzle, given) => command is :place(_, date, _, options)
         and day == date.day_number()
-        and spacing == Spacing { near_cells: options.near_cells, gap_days: options.gap_days }
+        and given == GivenSpacing { near_cells: options.near_cells, gap_days: options.gap_days }
         and not options.dry_run
         and last read_puzzle returned found
         and puzzle == found
-      :swap(one, another, spacing) => command is :swap(_, date1, date2, options)
+      :swap(one, another, given) => command is :swap(_, date1, date2, options)
         and one == date1.day_number()
         and another == date2.day_number()
-        and spacing == Spacing { near_cells: options.near_cells, gap_days: options.gap_days }
+        and given == GivenSpacing { near_cells: options.near_cells, gap_days: options.gap_days }
         and not options.dry_run
     }
   }
@@ -123,7 +123,7 @@ fn plan(
       and is_on_schedule(result, puzzles, request, today)
   }
 
-  rules = request.rules()
+  rules = request.rules(before.settings)
   span = request.span(today)
   pool = screen(puzzles, before, today)
   var after = planner.extended(before, pool.candidates, rules, span.first, span.last)
@@ -378,16 +378,14 @@ fn place(path: Path, day: Day, file: Path, options: Placement) -> u8 {
     })
   }
 
-  spacing = Spacing { near_cells: options.near_cells, gap_days: options.gap_days }
-  amend_and_report(path, :place(day, puzzle, spacing), options.dry_run, found)
+  amend_and_report(path, :place(day, puzzle, options.spacing()), options.dry_run, found)
 }
 
 fn swap_days(path: Path, one: Day, another: Day, options: Placement) -> u8 {
   claim never uses files except [files.read, amend_calendar]
   claim if options.dry_run { amend_calendar never called }
 
-  spacing = Spacing { near_cells: options.near_cells, gap_days: options.gap_days }
-  amend_and_report(path, :swap(one, another, spacing), options.dry_run)
+  amend_and_report(path, :swap(one, another, options.spacing()), options.dry_run)
 }
 
 // A dry run goes by the calendar that was `found`, if it has been read, since it may be a pipe.

@@ -847,14 +847,14 @@ test "a date that ships while it's being amended keeps its puzzle"
   amendment = each(
     Amendment.withdraw(monday),
     place_on(monday, "star.txt", star),
-    Amendment.swap(monday + 1, monday, Spacing { near_cells: 3, gap_days: 90 }),
+    Amendment.swap(monday + 1, monday, GivenSpacing {}),
   )
   expect amend_calendar("cal", amendment) fails Refusal.shipped(monday)
   expect io.read_text("cal") == "\{\"entries\":{was}}"
 }
 
 fn place_on(date: Day, name: Str, picture: Str) -> Amendment {
-  :place(date, samples.puzzle(name, "easy", picture), Spacing { near_cells: 3, gap_days: 90 })
+  :place(date, samples.puzzle(name, "easy", picture), GivenSpacing {})
 }
 
 test "a puzzle that ships while it's being moved isn't published twice"
@@ -1346,6 +1346,8 @@ fn take_steps(
 
     now = saved_calendar()
     expect now.entries == state.entries and now.withdrawn == state.withdrawn
+    expect now.settings
+      == Settings { near_cells: state.saved.near_cells, gap_days: state.saved.gap_days }
     check(step, today, was, now)
   }
 }
@@ -1406,10 +1408,11 @@ test "from an empty calendar, no mix of commands harms a player" (case: Case, st
 // day.
 test "each swap does what the slow model does, and brings no near boards together" (case: Case) {
   (was, today) = (case.calendar(), monday - 1)
+  given = GivenSpacing { near_cells: case.near_cells, gap_days: case.gap_days }
   for one in was.entries.keys() {
     for another in today..=monday + 16 {
       var state = model.State { entries: was.entries, withdrawn: was.withdrawn }
-      amendment = Amendment.swap(one, another, case.rules().spacing)
+      amendment = Amendment.swap(one, another, given)
       expected = state.swap(one, another, case.rules().spacing, today) catch e { e.message }
       amended = amendment.apply(was, today) catch refused {
         expect refused.message() == expected
@@ -1442,6 +1445,50 @@ test "a puzzle that has shipped to the players can't be withdrawn from further w
     for machine in ["JST-9", "UTC"] {
       expect_refusal("TZ={machine} withdraw cal 2027-01-04", "2027-01-04 has shipped")
     }
+  })
+}
+
+test "extend saves a spacing even if it's the default, but not in a dry run or a refused one"
+    with scenarios {
+  with_history([], () => {
+    was = read_file("cal")
+    for (option, exit_code) in [("--dry-run", 1), ("--pattern easy", 2), ("--time-zone Mars", 2)] {
+      expect run_command("extend cal pool --near-cells 4 --gap-days 180 {option}").exit_code
+        == exit_code
+      expect read_file("cal") == was
+    }
+
+    expect run_command("extend cal pool --gap-days 90").exit_code == 1
+    expect read_file("cal") == "\{\n  \"gap_days\": 90,\n  \"entries\": []\n}\n"
+  })
+}
+
+test "withdraw, place and swap leave the settings as they were" with scenarios {
+  with_christmas(() => {
+    _ = run_command("extend cal pool --days 1 --time-zone Asia/Tokyo --near-cells 4 --gap-days 180")
+    for command in [
+      "withdraw cal 2035-01-01",
+      "{place_tree} --near-cells 1",
+      "swap cal 2035-12-25 2035-12-24 --gap-days 1",
+    ] {
+      expect run_command(command).exit_code == 0
+      expect saved_calendar().settings
+        == Settings { time_zone: "Asia/Tokyo", near_cells: 4, gap_days: 180 }
+    }
+  })
+}
+
+test "a command goes by the settings that another run saves just before its turn" with scenarios {
+  with_houses(() => {
+    check_concurrent(
+      "extend cal pool --from 2035-01-03 --days 1 --gap-days 180 --time-zone Asia/Tokyo",
+      each(
+        "place cal 2035-04-05 pool/house.txt",
+        "swap cal 2035-01-03 2035-01-04",
+        "extend cal pool --from 2035-04-05 --days 1 --near-cells 2",
+      ),
+    )
+    expect saved_calendar().settings.gap_days == 180
   })
 }
 

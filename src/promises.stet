@@ -12,6 +12,7 @@ import ./report { Outcome }
 import ./request { Request }
 import ./schedule { forecast_is_on_schedule, scheduled }
 import ./screening { is_changed }
+import ./settings { GivenSpacing }
 import ./standard_form { is_repeat, same_form_means_repeat }
 
 // At that moment, the day has begun in the calendar's time zone.
@@ -44,7 +45,7 @@ pub spec fn is_as_requested(
   keeps_entries(was, now)
     and request.leaves(before.settings, after.settings)
     and after.withdrawn == before.withdrawn
-    and adds_no_clash(was, now, request.spacing())
+    and adds_no_clash(was, now, request.spacing(before.settings))
     and (every day, puzzle in now {
       was.has(day)
         or (day > today
@@ -60,7 +61,7 @@ pub spec fn is_as_requested(
           puzzle.difficulty != request.difficulty_on(day)
             or has_name(was, puzzle.name)
             or is_withdrawn(puzzle.board, before.withdrawn)
-            or is_blocked(now, day, puzzle.board, request.spacing())
+            or is_blocked(now, day, puzzle.board, request.spacing(before.settings))
         }
       }
     }
@@ -76,7 +77,7 @@ pub spec fn is_on_schedule(
 ) -> Bool {
   Outcome { pool, before, after, span, rules } = outcome
   pool.is_right(puzzles, before)
-    and rules.spacing == request.spacing()
+    and rules.spacing == request.spacing(before.settings)
     and span.first <= span.last
     and (every day: Day {
       rules.difficulty_on(day) == request.difficulty_on(day)
@@ -102,8 +103,8 @@ pub proof fn players_are_not_harmed(
 
   claim every day: Day { day > today or now.get(day) == was.get(day) }
   claim if has_no_repeats(was) { has_no_repeats(now) }
-  claim if request.near_cells >= spacing.near_cells
-      and request.gap_days >= spacing.gap_days
+  claim if request.spacing(before.settings).near_cells >= spacing.near_cells
+      and request.spacing(before.settings).gap_days >= spacing.gap_days
       and keeps_near_boards_apart(was, spacing) {
     keeps_near_boards_apart(now, spacing)
   }
@@ -148,6 +149,7 @@ pub proof fn amendments_harm_no_player(
 ) {
   spec was = amended.before.entries
   spec now = amended.after.entries
+  spec saved = amended.before.settings
 
   require amended.is_right(amendment, today)
 
@@ -157,10 +159,12 @@ pub proof fn amendments_harm_no_player(
   claim if keeps_near_boards_apart(was, spacing) {
     keeps_near_boards_apart(now, spacing)
       or (amendment is :place(_, _, given) | :swap(_, _, given)
-        and (given.near_cells < spacing.near_cells or given.gap_days < spacing.gap_days))
+        and (saved.spacing(given).near_cells < spacing.near_cells
+          or saved.spacing(given).gap_days < spacing.gap_days))
   }
 
-  if amendment is :place(day, puzzle, given) {
+  if amendment is :place(day, puzzle, options) {
+    given = saved.spacing(options)
     prove every other_day, other in was {
       clashes(day, puzzle.board, other_day, other.board, given)
         == clashes(other_day, other.board, day, puzzle.board, given)
@@ -189,9 +193,48 @@ pub proof fn amendments_harm_no_player(
     }
   }
 
-  if amendment is :swap(one, another, given) {
-    swap_harms_no_player(was, now, one, another, given, spacing)
+  if amendment is :swap(one, another, options) {
+    swap_harms_no_player(was, now, one, another, saved.spacing(options), spacing)
   }
+}
+
+// The spacing that the calendar's owner expects of it.
+spec fn own_spacing(calendar: Calendar) -> Spacing {
+  Spacing {
+    near_cells: calendar.settings.near_cells else 3,
+    gap_days: calendar.settings.gap_days else 90,
+  }
+}
+
+// A run that's given no spacing keeps to the calendar's, and leaves it for the next command.
+pub proof fn plain_run_keeps_spacing(
+  before: Calendar,
+  after: Calendar,
+  puzzles: [Puzzle],
+  request: Request,
+  today: Day,
+) {
+  require is_as_requested(before, after, puzzles, request, today)
+  require request.near_cells is none, request.gap_days is none
+
+  claim own_spacing(after) == own_spacing(before)
+  claim adds_no_clash(before.entries, after.entries, own_spacing(before))
+}
+
+// So does a plain `place` or `swap`. No amendment changes a setting, whatever it's given.
+pub proof fn plain_amendment_keeps_spacing(amended: Amended, amendment: Amendment, today: Day) {
+  spec spacing = own_spacing(amended.before)
+
+  require amended.is_right(amendment, today)
+
+  claim amended.after.settings == amended.before.settings
+  claim if amendment is :place(_, _, given) | :swap(_, _, given)
+      and given == GivenSpacing {}
+      and keeps_near_boards_apart(amended.before.entries, spacing) {
+    keeps_near_boards_apart(amended.after.entries, spacing)
+  }
+
+  amendments_harm_no_player(amended, amendment, today, spacing)
 }
 
 // The day whose entry a swap puts on this one.
@@ -246,14 +289,14 @@ pub proof fn swap_keeps_every_puzzle(
   amended: Amended,
   one: Day,
   another: Day,
-  spacing: Spacing,
+  given: GivenSpacing,
   today: Day,
   puzzle: Puzzle,
 ) {
   spec was = amended.before.entries
   spec now = amended.after.entries
 
-  require amended.is_right(:swap(one, another, spacing), today)
+  require amended.is_right(:swap(one, another, given), today)
 
   claim every day: Day { day == one or day == another or now.get(day) == was.get(day) }
   claim [one, another].count(day => now.get(day) == puzzle)

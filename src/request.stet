@@ -5,22 +5,19 @@ import ./calendar { Day, GapDays, Spacing }
 import ./likeness { FewCells }
 import ./planner { Pattern, Rules }
 import ./puzzle { Difficulty }
-import ./settings { Settings, ZoneName }
+import ./settings { GivenSpacing, Settings, ZoneName }
 
 pub type DayCount = Int where it >= 1
-
-const default_near_cells: FewCells = 3
-const default_gap_days: GapDays = 90
 
 pub data Request {
   days: DayCount = 28,  // how many dates to cover
   from: time.Date?,  // the first of them, if that's later than tomorrow
   pattern: Text = "easy,easy,medium,medium,medium,hard,hard",  // the difficulties, from Monday
-  // boards that differ in at most this many cells are kept apart
-  near_cells: FewCells = default_near_cells,
-  gap_days: GapDays = default_gap_days,  // by at least this many days
-  time_zone: Text? = none,  // the players' zone, such as Asia/Tokyo, which is saved for good
-  dry_run: Bool = false,  // print the report, but don't change the calendar
+  // from now on, keep boards within this many cells apart; 3 until it's given
+  near_cells: FewCells? = none,
+  gap_days: GapDays? = none,  // by at least this many days; 90 until it's given
+  time_zone: Text? = none,    // the players' zone, such as Asia/Tokyo, which is saved for good
+  dry_run: Bool = false,      // print the report, but don't change the calendar
 }
 
 pub Request is cli.Cli {
@@ -29,12 +26,17 @@ pub Request is cli.Cli {
 
 // The options of `place` and `swap`.
 pub data Placement {
-  near_cells: FewCells = default_near_cells,  // boards within this many cells are kept apart
-  gap_days: GapDays = default_gap_days,  // by at least this many days
-  dry_run: Bool = false,  // print what would happen, but don't change the calendar
+  // this once, keep boards within this many cells apart; else the calendar's, or 3
+  near_cells: FewCells? = none,
+  gap_days: GapDays? = none,  // by at least this many days; else the calendar's, or 90
+  dry_run: Bool = false,      // print what would happen, but don't change the calendar
 }
 
 pub Placement is cli.Cli
+
+pub fn Placement.spacing(self) -> GivenSpacing {
+  GivenSpacing { near_cells: @near_cells, gap_days: @gap_days }
+}
 
 pub type BadRequest = unknown_zone(given: Text) | other_zone(saved: Text) | bad_pattern | too_far
 
@@ -50,6 +52,8 @@ pub fn BadRequest.message(self) -> Text {
 // A run keeps the settings that it finds, and saves those that it's given.
 pub spec fn Request.leaves(self, was: Settings, now: Settings) -> Bool {
   (was.time_zone is none or now.time_zone == was.time_zone)
+    and now.near_cells == (@near_cells else was.near_cells)
+    and now.gap_days == (@gap_days else was.gap_days)
     and if @time_zone is some(given) {
       now.time_zone == given
     } else {
@@ -62,10 +66,18 @@ pub spec fn Request.leaves(self, was: Settings, now: Settings) -> Bool {
 pub fn Request.settings(self, saved: Settings) -> Settings {
   claim if succeeds { @leaves(saved, result) }
 
-  given = @time_zone else return saved
-  name = ZoneName.of(given) else fail BadRequest.unknown_zone(given)
-  if saved.time_zone is some(kept) and kept != name { fail BadRequest.other_zone(kept) }
-  Settings { time_zone: name }
+  var time_zone = saved.time_zone
+  if @time_zone is some(given) {
+    name = ZoneName.of(given) else fail BadRequest.unknown_zone(given)
+    if time_zone is some(kept) and kept != name { fail BadRequest.other_zone(kept) }
+    time_zone = name
+  }
+
+  Settings {
+    time_zone,
+    near_cells: @near_cells else saved.near_cells,
+    gap_days: @gap_days else saved.gap_days,
+  }
 }
 
 // The word of --pattern that's for this day. Day 0 was a Thursday.
@@ -74,13 +86,13 @@ pub spec fn Request.difficulty_on(self, day: Int) -> [u8] {
   word.trim().lower_ascii()
 }
 
-pub spec fn Request.spacing(self) -> Spacing {
-  Spacing { near_cells: @near_cells, gap_days: @gap_days }
+pub spec fn Request.spacing(self, saved: Settings) -> Spacing {
+  saved.spacing(GivenSpacing { near_cells: @near_cells, gap_days: @gap_days })
 }
 
-pub fn Request.rules(self) -> Rules {
+pub fn Request.rules(self, saved: Settings) -> Rules {
   claim if succeeds {
-    result.spacing == @spacing()
+    result.spacing == @spacing(saved)
       and every day: Day { result.difficulty_on(day) == @difficulty_on(day) }
   }
 
@@ -90,7 +102,7 @@ pub fn Request.rules(self) -> Rules {
 
   Rules {
     pattern: Pattern.of(words) else fail BadRequest.bad_pattern,
-    spacing: Spacing { near_cells: @near_cells, gap_days: @gap_days },
+    spacing: saved.spacing(GivenSpacing { near_cells: @near_cells, gap_days: @gap_days }),
   }
 }
 
