@@ -1734,3 +1734,30 @@ test "a command keeps to the spacing that it's given, or else to the last that e
       == (cells > spacing.near_cells or days >= spacing.gap_days)
   })
 }
+
+test "a pool's file isn't called changed because another of its name was placed" with scenarios {
+  with_history([], () => {
+    write_file(
+      "holidays/tree.txt",
+      "difficulty: medium\n..Y..\n..G..\n.GrG.\nGGGrG\n..B..\n.BBB.\n",
+    )
+    add_puzzle("tree", "medium", "..G../.GGG./GGGGG/..B../..B..")
+    add_puzzle("house", "medium", "..R../.RRR./RRRRR/.YYY./.YBY.")
+    expect run_command(place_tree).exit_code == 0
+    expect run_command("extend cal pool --from 2035-01-03 --days 1") == CommandResult {
+      exit_code: 1,
+      stderr: "puzzles: skipped tree.txt: 2035-12-25 has another board under that name; "
+        + "place it there only if you changed it to replace that board, "
+        + "or else rename it or take it out of the pool\n",
+      stdout: """
+        2035-01-03 Wed  medium  house.txt
+        2035-01-03 to 2035-01-03: 1 added, 0 empty
+
+        easy    0 unused  runs out on 2035-01-08
+        medium  0 unused  runs out on 2035-01-04
+        hard    0 unused  runs out on 2035-01-06
+
+        """,
+    }
+  })
+}
