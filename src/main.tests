@@ -1761,3 +1761,40 @@ test "a pool's file isn't called changed because another of its name was placed"
     }
   })
 }
+
+// The editor has changed no file, so passes over any advice that's only for someone who has.
+test "following the advice on a skipped file costs no entry, and ends the complaint" (
+  case: Case,
+  renames: Bool,
+) with scenarios {
+  with_tool(() => {
+    move_clock((time.parse("2027-01-03T12:00:00Z") else panic("that's a time")) - Clock.now())
+    write_file("cal", calendar_file.encode(case.calendar()))
+    write_pool("pool", case.pool())
+    var pool = case.pool()
+    for line in run_command("extend cal pool --days 1 --dry-run").stderr.lines() {
+      (name, some(reason)) = (line.strip_prefix("puzzles: skipped ") else continue).cut(':')
+        else panic("a skipped file has a reason")
+      file = case.pool().first_where(file => file.name == name) else panic("it's the pool's")
+      (number, entry) = case.calendar().entries
+          .map((number, entry) => (number, entry))
+          .first_where(((number, _)) => reason.contains("{time.Date.from_day_number(number)}"))
+        else panic("the line names an entry's date")
+      expect entry.name == name and model.distance(entry.board, file.board) != 0
+
+      pool.retain(other => other != file)
+      if reason.contains("place it") and not reason.contains("only if you changed it") {
+        date = time.Date.from_day_number(number)
+        _ = run_command("place cal {date} pool/{name}")
+      } else if renames {
+        expect reason.contains("rename it")
+        pool.push(Puzzle { ..file, name: "new-{name}" })
+      }
+    }
+
+    write_pool("mended", pool)
+    expect run_command("extend cal mended --days 1").stderr == ""
+    expect case.calendar().entries
+      .all((number, entry) => saved_calendar().entries.get(number) == entry)
+  })
+}
