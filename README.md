@@ -119,13 +119,15 @@ A pool of 10,000 boards of 10 by 10 takes a few seconds, or about two minutes
 at the widest spacing.
 
 Editing a file doesn't correct its entry. If `entries` has any with a file's name, shipped or
-not, and its board repeats none of them, the file has changed. It's then skipped, and left out of
-every count, forecast and line about repeats. Standard error gives the latest date with that name:
+not, and its board repeats none of them, this page calls the file *changed*, though the entry may have
+been placed from another file of that name. It's skipped, and left out of every count, forecast and line
+about repeats. Standard error gives the latest date with that name:
 
-    puzzles: skipped heart.txt: it has changed since it was given 2035-01-01; place it on that date to correct it
+    puzzles: skipped tree.txt: 2035-12-25 has another board under that name; place it there only if you changed it to replace that board, or else rename it or take it out of the pool
 
-If any entry with that name has shipped, the advice is to `rename it to publish it as a new puzzle`.
-A file that was only rotated, mirrored, recolored or given another difficulty hasn't changed.
+If any entry with that name has shipped, the advice is to `rename it to publish it as a new puzzle, or
+take it out of the pool`. A file that was only rotated, mirrored, recolored or given another difficulty
+hasn't changed.
 
 ## What's proved
 These hold for every calendar, pool and choice of options, in a run that finishes. The rules on saving

@@ -278,18 +278,20 @@ fn report_rejected(files: [Rejected]) {
   for file in files { report_skipped(file.name, file.reason) }
 }
 
+// Nothing says whether the file was edited, or its entry was placed from another of its name.
 fn report_changed(files: [Changed]) {
   claim every file in files { report_skipped(file.name, _) called }
 
   for file in files {
     date = time.Date.from_day_number(file.latest_day)
     advice = if file.has_shipped {
-      "rename it to publish it as a new puzzle"
+      "rename it to publish it as a new puzzle, or take it out of the pool"
     } else {
-      "place it on that date to correct it"
+      "place it there only if you changed it to replace that board, "
+        + "or else rename it or take it out of the pool"
     }
 
-    report_skipped(file.name, "it has changed since it was given {date}; {advice}")
+    report_skipped(file.name, "{date} has another board under that name; {advice}")
   }
 }
 

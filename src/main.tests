@@ -244,11 +244,11 @@ fn entries_json(history: [(Str, Str, Str)]) -> Text {
   "[{entries.join(",")}]"
 }
 
-const rename_it = "rename it to publish it as a new puzzle"
-const place_it = "place it on that date to correct it"
+const rename_it = "rename it to publish it as a new puzzle, or take it out of the pool"
+const place_it = "place it there only if you changed it to replace that board, or else rename it or take it out of the pool"
 
 fn changed_line(name: Str, date: Str, advice: Str) -> Text {
-  "puzzles: skipped {name}.txt: it has changed since it was given {date}; {advice}\n"
+  "puzzles: skipped {name}.txt: {date} has another board under that name; {advice}\n"
 }
 
 test "a changed file can be placed to correct it, until one of its dates ships" with scenarios {

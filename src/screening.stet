@@ -1,5 +1,5 @@
-// Sets aside the files whose boards were withdrawn, and those that have changed since they were
-// given a date. `extend` keeps that entry, so players would get both versions.
+// Sets aside the files whose boards were withdrawn, and those whose names the calendar has for
+// other boards. Those are called changed, since each may be a second version of its entry.
 import ./calendar { Calendar, Day, Entries, has_name, is_withdrawn }
 import ./puzzle { Puzzle }
 import ./standard_form { is_repeat, same_form_means_repeat, standard_form }

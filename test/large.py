@@ -75,8 +75,8 @@ for entry in published:
         file.write(entry["rows"][0] + "\n")
 third = run("extend", "calendar.json", "pool", "--days", "4000", "--from", "2100-01-01", exit_code=1)
 assert third.stderr.splitlines() == sorted(
-    f"puzzles: skipped {entry['puzzle']}: it has changed since it was given {entry['date']}; "
-    "place it on that date to correct it"
+    f"puzzles: skipped {entry['puzzle']}: {entry['date']} has another board under that name; "
+    "place it there only if you changed it to replace that board, or else rename it or take it out of the pool"
     for entry in published
 )
 assert len({entry["puzzle"] for entry in entries()}) == 4000 and entries()[:3650] == published
