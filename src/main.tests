@@ -1798,3 +1798,18 @@ test "following the advice on a skipped file costs no entry, and ends the compla
       .all((number, entry) => saved_calendar().entries.get(number) == entry)
   })
 }
+
+test "one piped puzzle doesn't remove another" with scenarios {
+  with_tool(() => {
+    write_file(
+      "cal",
+      "\{\"entries\":{entries_json([("2035-02-14", "stdin", heart)]).replace(".txt", "")}}",
+    )
+    write_file("stdin", "difficulty: medium\n..G..\n.GGG.\nGGGGG\n..B..\n..B..\n")
+    expect_refusal("place cal 2035-12-25 stdin", "stdin: a puzzle's name has to end in .txt")
+
+    // An entry that already has such a name stays valid.
+    expect run_command("swap cal 2035-02-14 2035-02-15").exit_code == 0
+    expect run_command("list cal") == CommandResult { stdout: "2035-02-15 Thu  easy  stdin\n" }
+  })
+}
