@@ -76,6 +76,12 @@ claim before amend_calendar(_, amendment) {
   }
 }
 
+// Placing a puzzle removes the entries that have its name, so that has to be one that a designer
+// chose, and never one such as stdin or 63, which any piped puzzle gets.
+claim before amend_calendar(_, amendment) {
+  if amendment is :place(_, puzzle, _) { puzzle.name.lower_ascii().ends_with(".txt") }
+}
+
 const needs_attention: u8 = 1
 const failed: u8 = 2
 const report_lost: u8 = 3
