@@ -71,7 +71,7 @@ None.
 - If an imported calendar has a board on two dates, withdrawing one leaves the other in place.
 - `withdraw`, `place` and `swap` report a missing or damaged calendar before any other refusal. A
   shipped DATE comes next, and FILE isn't read for either.
-- `place` takes a FILE of any name, even one that the pool would ignore. If it's a pipe, it waits for it.
+- `place` takes any FILE whose name ends in `.txt`, even a hidden one. If it's a pipe, it waits for it.
 - Placing a puzzle on the date that it already has reports it as removed, and then as placed.
 - `place` prints no line for an entry that leaves `withdrawn`. If the placed entry is later removed,
   its board is an ordinary candidate, and isn't withdrawn again.

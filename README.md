@@ -67,9 +67,10 @@ has a board that was withdrawn`, and it doesn't change the exit code. A withdraw
 board back, and its name is free again, so a corrected file is an ordinary candidate.
 
 `puzzles place CALENDAR DATE FILE` puts a file's puzzle on a date that hasn't shipped, whatever that
-weekday's difficulty. The file needn't be in the pool, and the command takes `--near-cells`,
-`--gap-days` and `--dry-run`. It removes the entry on that date, and every entry after today that has
-the file's name, so it can move a puzzle or correct one. Their files are ordinary candidates again.
+weekday's difficulty. The file needn't be in the pool, but its name has to end in `.txt`, in any case.
+The command takes `--near-cells`, `--gap-days` and `--dry-run`. It removes the entry on that date, and
+every entry after today that has the file's name, so it can move a puzzle or correct one. Their files are
+ordinary candidates again.
 
     2035-01-04: removed tree.txt
     2035-12-25: removed star.txt

@@ -1032,7 +1032,17 @@ test "place refuses a bad calendar, then a shipped date, and then a file that it
       "pool/bad.txt: row 2 isn't as long as row 1",
     )
     expect_refusal("place cal 2035-12-25 typo.txt", "typo.txt: no such file or folder")
-    expect_refusal("place cal 2035-12-25 pool", "pool: it's a folder")
+    write_file("folder.txt/.keep", "")
+    expect_refusal("place cal 2035-12-25 folder.txt", "folder.txt: it's a folder")
+    expect_refusal("place cal 2020-01-06 pool", "2020-01-06 has shipped")
+    for file in ["pool", "typo", "folder.txt/.keep", "pool/star.txt~", "pool/startxt"] {
+      for option in ["", "--dry-run"] {
+        expect_refusal(
+          "place cal 2035-12-25 {file} {option}",
+          "{file}: a puzzle's name has to end in .txt",
+        )
+      }
+    }
 
     write_file("damaged", "\{}")
     for name in ["damaged", "typo"] {

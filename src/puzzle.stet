@@ -10,6 +10,7 @@ pub type Difficulty = Text
 pub data Puzzle { name: Text, difficulty: Difficulty, board: Board } where board.is_printable()
 
 pub type BadPuzzle =
+  | wrong_ending
   | not_text
   | no_difficulty
   | after_blank_line(Int)
@@ -19,6 +20,7 @@ pub type BadPuzzle =
 BadPuzzle is Shown {
   fn text(self) -> LogLine {
     match self {
+      :wrong_ending => "a puzzle's name has to end in .txt"
       :not_text => "it isn't UTF-8 text"
       :no_difficulty => "it has to begin with a line such as \"difficulty: easy\""
       :after_blank_line(row) => "row {row} follows a blank line"

@@ -35,12 +35,21 @@ expect_text out '2100-01-04 Mon  easy  plain.txt'
 expect_text out '2100-01-05 Tue  easy  EMPTY'
 for name in pipe dangling loop outside; do expect_text err "skipped $name.txt"; done
 
-# A file outside the pool can be placed, by any path, even a pipe's, and wherever the options stand.
+# A file outside the pool can be placed, by any path, and wherever the options stand.
 expect_exit 0 "$PROGRAM" place --gap-days 1 calendar.json 2100-01-04 "$PWD/outside.txt"
 expect_text out '2100-01-04: removed plain.txt'
 expect_exit 0 "$PROGRAM" place calendar.json 2100-01-05 pool/outside.txt
 expect_text out '2100-01-04: removed outside.txt'
-printf 'difficulty: hard\nabcd\n' | expect_exit 0 "$PROGRAM" place calendar.json 2100-01-06 /dev/stdin
+
+# A pipe can be placed only under a name that ends in .txt. Any other isn't read, so it can't hang.
+mkfifo unnamed
+for file in /dev/stdin unnamed; do
+  printf 'difficulty: hard\nabcd\n' | expect_exit 2 timeout 60 "$PROGRAM" place calendar.json 2100-01-06 $file
+  expect_text err "puzzles: $file: a puzzle's name has to end in .txt"
+done
+ln -s /dev/stdin piped.TXT
+printf 'difficulty: hard\nabcd\n' | expect_exit 0 "$PROGRAM" place calendar.json 2100-01-06 piped.TXT
+
 cat calendar.json | expect_exit 0 "$PROGRAM" place /dev/stdin 2100-01-04 pool/plain.txt --dry-run --gap-days 1
 expect_exit 0 "$PROGRAM" list calendar.json
 expect_text out '2100-01-05 Tue  easy  outside.txt'
