@@ -1823,3 +1823,16 @@ test "one piped puzzle doesn't remove another" with scenarios {
     expect run_command("list cal") == CommandResult { stdout: "2035-02-15 Thu  easy  stdin\n" }
   })
 }
+
+const letters_limit = "a difficulty can have only the letters a to z, digits, - and _"
+
+test "fácil is refused for its letters" with scenarios {
+  with_history([], () => {
+    expect_refusal(
+      "extend cal pool --from 2035-01-01 --days 1 --pattern fácil,fácil,medio,medio,medio,difícil,difícil",
+      "--pattern: {letters_limit}",
+    )
+    add_puzzle("sol", "fácil", "ab")
+    expect run_command("extend cal pool").stderr == "puzzles: skipped sol.txt: {letters_limit}\n"
+  })
+}
