@@ -1836,3 +1836,49 @@ test "fácil is refused for its letters" with scenarios {
     expect run_command("extend cal pool").stderr == "puzzles: skipped sol.txt: {letters_limit}\n"
   })
 }
+
+table Letter | chars: Str | is_allowed: Bool {
+  lower      | "z"        | true
+  upper      | "A"        | true
+  digit      | "7"        | true
+  hyphen     | "-"        | true
+  underscore | "_"        | true
+  accented   | "á"        | false
+  capital    | "Ñ"        | false
+  kanji      | "難"       | false
+  symbol     | "+"        | false
+  colon      | ":"        | false
+  space      | "a b"      | false
+}
+
+type Weekday = Int where 0 <= it <= 6
+
+test "wherever a difficulty is given, it's taken, or else a mistake that's there is named" (
+  letters: [Letter; 2],
+  weekday: Weekday,
+  has_other_mistake: Bool,
+) with scenarios {
+  with_history([], () => {
+    word = letters.map(letter => letter.chars).join("")
+    is_allowed = letters.all(letter => letter.is_allowed)
+    add_puzzle("sol", word, if has_other_mistake { "ab/a" } else { "ab" })
+    reason = if has_other_mistake { "row 2 isn't as long as row 1" } else { letters_limit }
+    var words = List.filled_by(7, at => if at == weekday { copy word } else { "easy" })
+    if has_other_mistake { words.push("easy") }
+    pattern_message = if has_other_mistake {
+      "--pattern has to be seven words with commas between them"
+    } else {
+      "--pattern: {letters_limit}"
+    }
+
+    write_file("nothing/.keep", "")
+    for (command, message) in [
+      ("extend cal pool --days 1", "skipped sol.txt: {reason}"),
+      ("place cal 2035-01-01 pool/sol.txt", "pool/sol.txt: {reason}"),
+      ("extend cal nothing --days 1 '--pattern={words.join(",")}'", pattern_message),
+    ] {
+      expect run_command(command).stderr
+        == if is_allowed and not has_other_mistake { "" } else { "puzzles: {message}\n" }
+    }
+  })
+}
