@@ -62,6 +62,8 @@ None.
   error stops the run, since a date can't be given out again.
 - In a puzzle file, the case of the first line doesn't count. A line that has only form feeds or stray
   carriage returns, with any spaces and tabs, is blank too.
+- A space inside a difficulty breaks the limit on its letters. If a file or a pattern has another
+  mistake as well as such a letter, the other is the one that's reported.
 - Only `init` makes a calendar, and it never replaces a file.
 - A calendar that's damaged, or has a field that this program doesn't know, is refused and left alone.
 - A new spacing or pattern affects only the entries that are added or moved afterward.

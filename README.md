@@ -35,7 +35,7 @@ cells from the boat upside down. It's safe to run `extend` again at any time, su
 |-|-|-|
 | `--days N` | 28 | How many dates to cover. Those that have a puzzle keep it |
 | `--from DATE` | tomorrow | The first of them. If it's earlier than tomorrow, all `--days` count from tomorrow |
-| `--pattern LIST` | `easy,easy,medium,medium,medium,hard,hard` | The difficulties from Monday on. Any words will do |
+| `--pattern LIST` | `easy,easy,medium,medium,medium,hard,hard` | The difficulties from Monday on. Each can have only the letters a to z, digits, `-` and `_` |
 | `--near-cells N` | the calendar's, or else 3 | Boards that differ in at most this many cells (0 to 10) are near |
 | `--gap-days N` | the calendar's, or else 90 | Near boards are at least this many days apart (1 to 3660) |
 | `--time-zone NAME` | the calendar's, or else the machine's | The players' time zone, such as `Asia/Tokyo`, which says what day it is |
@@ -96,7 +96,8 @@ use `list` to see whether the change was made.
 
 ## The files
 A puzzle is a `.txt` file directly in the pool's folder. Each ASCII letter, digit or symbol is a
-color, and the board can be any rectangle.
+color, and the board can be any rectangle. Its difficulty can have only the letters a to z, digits, `-`
+and `_`. There and in `--pattern`, A to Z are read as lower case.
 
 ```
 difficulty: easy

@@ -49,6 +49,7 @@ test "a calendar that already has a repeat can be read" {
 test "a damaged calendar is refused" {
   expect problem(file_of("{entry},{entry}")) == "2027-01-04 has two entries"
   expect problem(file_of(entry.replace("ab", "abc"))) == "2027-01-04: row 2 isn't as long as row 1"
+  expect problem(file_of(entry.replace("easy", "fácil"))).contains("only the letters a to z")
   expect decode(each("", "\{}", "[]")) fails Damaged { .. }
   expect decode(file_of(entry.replace("01-04", "02-30"))) fails Damaged { .. }
 }

@@ -1,10 +1,12 @@
 // A puzzle, as a designer hands it in.
 import ./board { BadBoard, Board }
 
-// The weekly pattern says which difficulties there are, so any lower-case word can be one.
+// The weekly pattern says which difficulties there are, so any word of these letters can be one.
 pub type Difficulty = Text
   where not it.is_empty() and it.bytes.all(c => c is 'a'..='z' | '0'..='9' | '-' | '_'),
-    "must be one word, in lower case"
+    "must be one word, with only the letters a to z, digits, - and _"
+
+pub const letters_limit = "a difficulty can have only the letters a to z, digits, - and _"
 
 // `name` is that of the file that it came from.
 pub data Puzzle { name: Text, difficulty: Difficulty, board: Board } where board.is_printable()
@@ -13,6 +15,7 @@ pub type BadPuzzle =
   | wrong_ending
   | not_text
   | no_difficulty
+  | bad_letters
   | after_blank_line(Int)
   | uneven_indent(Int)
   | bad_board(BadBoard)
@@ -23,6 +26,7 @@ BadPuzzle is Shown {
       :wrong_ending => "a puzzle's name has to end in .txt"
       :not_text => "it isn't UTF-8 text"
       :no_difficulty => "it has to begin with a line such as \"difficulty: easy\""
+      :bad_letters => letters_limit
       :after_blank_line(row) => "row {row} follows a blank line"
       :uneven_indent(row) => "row {row} isn't indented like row 1"
       :bad_board(problem) => problem.text()
@@ -35,9 +39,10 @@ pub fn Puzzle.parse(name: Str, contents: [u8]) -> Puzzle {
   text = contents.utf8() else fail BadPuzzle.not_text
   lines = text.trim_prefix("\u{feff}").lines()
   heading = lines.find_where(line => not line.trim().is_empty()) else fail BadPuzzle.no_difficulty
-  difficulty = parse_difficulty(lines[heading].trim()) else fail BadPuzzle.no_difficulty
+  word = difficulty_word(lines[heading].trim()) else fail BadPuzzle.no_difficulty
   rows = parse_rows(lines[heading + 1..])
   board = Board.from_rows(rows) catch e { fail BadPuzzle.bad_board(e) }
+  difficulty = Difficulty.of(word) else fail BadPuzzle.bad_letters
   Puzzle { name, difficulty, board }
 }
 
@@ -66,7 +71,8 @@ fn indent_of(line: Str) -> List<u8> {
   line.bytes[..line.size - line.trim_start().size].filter(c => c is ' ' | '\t')
 }
 
-fn parse_difficulty(line: Str) -> Difficulty? {
+fn difficulty_word(line: Str) -> Text? {
   lowered = line.lower_ascii()
-  Difficulty.of(copy (try lowered.strip_prefix("difficulty:")).trim())
+  word = (try lowered.strip_prefix("difficulty:")).trim()
+  if word.is_empty() { none } else { word }
 }

@@ -70,10 +70,8 @@ test "however a file is spaced, it's read only if its rows touch and line up" (
 
 test "a file that isn't a puzzle is refused" {
   expect Puzzle.parse("a", [0xff]) fails :not_text
-  expect Puzzle.parse(
-    "a",
-    each("", "ab\nab", "difficulty:\nab", "difficulty: too hard\nab"),
-  ) fails :no_difficulty
+  expect Puzzle.parse("a", each("", "ab\nab", "difficulty:\nab")) fails :no_difficulty
+  expect Puzzle.parse("a", "difficulty: too hard\nab") fails :bad_letters
   expect Puzzle.parse("a", "difficulty: easy\n") fails :bad_board(:no_rows)
   expect Puzzle.parse("a", "difficulty: easy\nab\na") fails :bad_board(:uneven_row(2))
   blank = each("", " \t", "\n\n", "\r\r", "\u{c}")

@@ -3,8 +3,8 @@ import cli
 import time
 import ./calendar { Day, GapDays, Spacing }
 import ./likeness { FewCells }
-import ./planner { Pattern, Rules }
-import ./puzzle { Difficulty }
+import ./planner { Rules }
+import ./puzzle { Difficulty, letters_limit }
 import ./settings { GivenSpacing, Settings, ZoneName }
 
 pub type DayCount = Int where it >= 1
@@ -38,13 +38,19 @@ pub fn Placement.spacing(self) -> GivenSpacing {
   GivenSpacing { near_cells: @near_cells, gap_days: @gap_days }
 }
 
-pub type BadRequest = unknown_zone(given: Text) | other_zone(saved: Text) | bad_pattern | too_far
+pub type BadRequest =
+  | unknown_zone(given: Text)
+  | other_zone(saved: Text)
+  | bad_pattern
+  | bad_letters
+  | too_far
 
 pub fn BadRequest.message(self) -> Text {
   match self {
     :unknown_zone(given) => "{given} isn't a time zone"
     :other_zone(saved) => "the calendar's time zone is {saved}"
     :bad_pattern => "--pattern has to be seven words with commas between them"
+    :bad_letters => "--pattern: {letters_limit}"
     :too_far => "those dates go past the year 9999"
   }
 }
@@ -96,12 +102,11 @@ pub fn Request.rules(self, saved: Settings) -> Rules {
       and every day: Day { result.difficulty_on(day) == @difficulty_on(day) }
   }
 
-  words = @pattern.split(',').list().map(word => {
-    Difficulty.of(word.trim().lower_ascii()) else fail BadRequest.bad_pattern
-  })
+  words = @pattern.split(',').list().map(word => word.trim().lower_ascii())
+  if words.size != 7 or words.any(word => word.is_empty()) { fail BadRequest.bad_pattern }
 
   Rules {
-    pattern: Pattern.of(words) else fail BadRequest.bad_pattern,
+    pattern: words.map(word => Difficulty.of(word) else fail BadRequest.bad_letters),
     spacing: saved.spacing(GivenSpacing { near_cells: @near_cells, gap_days: @gap_days }),
   }
 }

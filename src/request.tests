@@ -19,6 +19,7 @@ test "dates past the year 9999 are refused" {
 test "a pattern is seven words" {
   expect Request { pattern: "A, b,c,d,e,f,g", from: none }.rules(Settings {}).pattern.join("")
     == "abcdefg"
-  pattern = each("", "a,b,c,d,e,f", "a,b,c,d,e,f,g,h", "a,b,c,,e,f,g", "a,b,c,d d,e,f,g")
+  pattern = each("", "a,b,c,d,e,f", "a,b,c,d,e,f,g,h", "a,b,c,,e,f,g", "á,b,c,,e,f,g")
   expect Request { pattern, from: none }.rules(Settings {}) fails :bad_pattern
+  expect Request { pattern: "a,b,c,d d,e,f,g", from: none }.rules(Settings {}) fails :bad_letters
 }
