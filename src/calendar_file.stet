@@ -117,6 +117,12 @@ pub fn decode(contents: [u8]) -> Calendar {
     calendar.add_withdrawn(Entry { day: entry.date.day_number(), puzzle: entry.to_puzzle() })
   }
 
+  prove every written: Calendar {
+    if holds(contents, written) {
+      lists(saved.entries, written.entries) and calendar.entries == written.entries
+    }
+  }
+
   calendar.settings = saved.settings()
   calendar
 }
