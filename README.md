@@ -137,11 +137,19 @@ say what a command writes if it saves. That it finishes, and that it has saved w
 tested.
 
 A board *repeats* another if rotating, mirroring and swapping colors can make them the same. It's *near*
-another if that can bring them within `--near-cells` cells, and the *gap* is `--gap-days`. Boards are
-compared whole, so a picture with an extra row of background is neither a repeat nor near.
+another if that can bring them within `--near-cells` cells, and the *gap* is `--gap-days`, whether those
+are given, saved or the defaults. Boards are compared whole, so a picture with an extra row of background
+is neither a repeat nor near.
 
-**Shipped dates:** no command changes a date up to today, even an empty one. Today's date is read last
-thing before the file is written, so a date that begins during the write itself can still change.
+**Shipped dates:** no command changes a date up to today, even an empty one. If the calendar has a time
+zone, or the run saves one, that's every date that has begun there by the machine's clock. The clock is
+read last thing before the file is written, so a date that begins during the write itself can still change.
+
+**The zone and the spacing:**
+- `extend` saves each of the three options that it's given, and keeps the others as they were. It never
+  replaces a saved zone. `withdraw`, `place` and `swap` change none of them.
+- A command that's given no spacing keeps to the calendar's, or else to 3 cells and 90 days. That an option
+  that's given comes before the saved value is only tested.
 
 **What `extend` saves:**
 - No entry changes or goes, withdrawn or not.
@@ -157,6 +165,7 @@ thing before the file is written, so a date that begins during the write itself 
 - `place` puts the puzzle on the date, in place of any that was there. It removes the entries after today
   that have its name, takes the boards that it repeats off `withdrawn`, and changes nothing else.
 - A placed puzzle has no remaining entry's name, repeats none, and is within the gap of no near one.
+- A placed puzzle's name ends in `.txt`. That any other file is left unread is only tested.
 - `swap` gives each of its two dates just what the other had, a puzzle or none, and changes nothing
   else. So no puzzle is lost, copied or altered.
 - A swapped puzzle never lands within the gap of a near board on any third date.
@@ -165,11 +174,10 @@ thing before the file is written, so a date that begins during the write itself 
   against the calendar, and only tested of the whole command.
 
 **Over many runs,** with any mix of commands:
-- A saved calendar reads back as the same entries, and the same withdrawn ones.
+- A saved calendar reads back as the same entries, withdrawn ones, zone and spacing.
 - `init` saves an empty calendar. One that starts empty never has a board or a name on two dates.
-- Its near boards stay the gap apart, as long as every `extend`, `place` and `swap` is given that spacing
-  or a stricter one. The spacing isn't saved, so a command without the options keeps only to 3 cells
-  and 90 days.
+- Its near boards stay the gap apart, as long as every `extend`, `place` and `swap` goes by that spacing
+  or a stricter one. Saving a stricter one doesn't part the boards that are already there.
 - Those two rules hold for an imported calendar too, unless it already breaks them.
 - A board stays withdrawn, however it's rotated, mirrored or recolored, until one that repeats it is placed.
 
@@ -193,17 +201,19 @@ thing before the file is written, so a date that begins during the write itself 
 - Only `init`, `extend`, `withdraw`, `place` and `swap` write a file. `list` and a dry run write none.
 
 ## Where the proofs stop
-They start from the options as parsed, the puzzles as read and the date that the clock and the time
-zone gave. They end at the bytes that are handed over to be saved, and at the numbers that the report
-is made from. They rely on Stet's libraries for JSON, dates and files. The proofs over many runs go a
-run at a time, and suppose that nothing else edits the calendar in between, and that no two of a
-folder's files have the same name.
+They start from the options as parsed, the puzzles as read, the clock's time and, for a calendar without a
+zone, the machine's zone. They end at the bytes that are handed over to be saved, and at the numbers that
+the report is made from. They rely on Stet's libraries for JSON, dates, time zones and files. The proofs
+over many runs go a run at a time, and suppose that nothing else edits the calendar in between, and that
+no two of a folder's files have the same name.
 
 ## What's only tested
 - Reading the command line, including the defaults and the options' ranges, and that the files used
   are the ones that it names.
-- Today's date, which files make up the pool and their order, and reading a puzzle's file and name.
-- That valid options are accepted, and which damaged calendars are refused.
+- Today's date in the machine's zone, and that `list` and dry runs of `place` and `swap` go by the
+  calendar's.
+- Which files make up the pool and their order, and reading a puzzle's file and name.
+- That valid options are accepted, which damaged calendars are refused, and the order of the refusals.
 - The report's text: its line for each empty date, its totals, the repeats that it names, and the
   printing of the forecast. Also that it describes the calendar that was saved, and that a dry run
   prints what the real one would.
