@@ -6,7 +6,7 @@ None.
 ## Rules that must always hold
 1. Players never get the same board twice, however it's rotated, mirrored or recolored.
 2. A date that has begun in the calendar's time zone never changes, whatever the command and whoever
-   runs it. `extend` never changes any entry.
+   runs it. A calendar without a zone goes by the machine's. `extend` never changes any entry.
 3. Boards that differ in only a few cells, after any rotating, mirroring and recoloring, are months
    apart. Unless the options or the calendar say otherwise, that's at most 3 cells and at least
    90 days.
