@@ -44,6 +44,16 @@ cells from the boat upside down. It's safe to run `extend` again at any time, su
 It exits with 0 if all the dates have a puzzle, and with 1 if one is empty or a puzzle file was
 skipped. 2 means that the run failed, and 3 that it finished but couldn't print its report.
 
+## Limits that an editor should know
+- A board that's near a withdrawn one can take its date.
+- A date that's empty for spacing shows nothing held back, if the run gave that board a later date.
+- A name in another case is a new name, so `Heart.txt` can be published as well as `heart.txt`.
+- Any line that's as wide as the board is read as a row, even a designer's signature.
+- If the disk fails, a command may exit with 2 after its change is made. Use `list` before trying a swap
+  again, since a second swap undoes the first.
+- A save parts a calendar from its hard links, which keep the old contents. Symbolic links are safe.
+- A time zone that was saved by mistake can be corrected only by editing the calendar.
+
 ## What the calendar remembers
 `extend --time-zone Asia/Tokyo` saves the players' zone in the calendar. That run, and every later
 command, takes today from that zone, whatever the machine's. A calendar without one goes by the
