@@ -9,7 +9,26 @@ import server/scenarios {
 import ./model
 import ./samples { Case, FileNumber, Sketch, monday }
 
-fn with_tool(scene: fn()) { scenarios.run(main, autostart: false, scene) }
+fn moment(text: Str) -> Moment { time.parse(text) else panic("that's a time") }
+
+fn set_clock(to: Moment) { move_clock(to - Clock.now()) }
+
+// Every scene starts at noon UTC on Sunday 2027-01-03, the day before `monday`.
+fn with_tool(scene: fn()) {
+  scenarios.run(main, autostart: false, () => {
+    set_clock(moment("2027-01-03T12:00:00Z"))
+    scene()
+  })
+}
+
+// Starts with a generated calendar and pool.
+fn with_case(case: Case, scene: fn()) {
+  with_tool(() => {
+    write_file("cal", calendar_file.encode(case.calendar()))
+    write_pool("pool", case.pool())
+    scene()
+  })
+}
 
 test "init makes an empty calendar, and never replaces a file" with scenarios {
   with_tool(() => {
@@ -26,11 +45,9 @@ test "whatever fails, init makes a whole calendar or none" with scenarios {
   with_tool(() => check_all_or_nothing("init cal"))
 }
 
-// Starts at noon UTC on Sunday 2027-01-03, with an empty calendar and four unlike puzzles.
+// Starts with an empty calendar and four unlike puzzles.
 fn with_pool(scene: fn()) {
   with_tool(() => {
-    noon = time.parse("2027-01-03T12:00:00Z") else panic("that's a time")
-    move_clock(noon - Clock.now())
     add_puzzle("ant", "easy", "aabb/ccaa/bbcc")
     add_puzzle("bee", "easy", "ab/ba")
     add_puzzle("cat", "medium", "abc/abc")
@@ -40,8 +57,13 @@ fn with_pool(scene: fn()) {
   })
 }
 
+// A picture has slashes between its rows. Neither it nor the difficulty has to be valid.
+fn write_puzzle(path: Str, difficulty: Str, picture: Str) {
+  write_file(path, "difficulty: {difficulty}\n{picture.replace("/", "\n")}\n")
+}
+
 fn add_puzzle(name: Str, difficulty: Str, picture: Str) {
-  write_file("pool/{name}.txt", "difficulty: {difficulty}\n{picture.replace("/", "\n")}\n")
+  write_puzzle("pool/{name}.txt", difficulty, picture)
 }
 
 fn saved_calendar() -> Calendar {
@@ -56,6 +78,9 @@ fn saved() -> Text {
     })
     .join(", ")
 }
+
+const all_easy = "--pattern easy,easy,easy,easy,easy,easy,easy"
+const dry_run_line = "puzzles: this is a dry run, so nothing was saved\n"
 
 fn refusal(message: Str) -> CommandResult {
   CommandResult { exit_code: 2, stderr: "puzzles: {message}\n" }
@@ -109,7 +134,7 @@ test "nightly runs first leave a date empty on the day that the first one gave" 
   with_pool(() => {
     add_puzzle("ape", "easy", "babb/ccaa/bbcc")
     add_puzzle("asp", "easy", "abcdefg")
-    nightly = "extend cal pool --days 1 --pattern easy,easy,easy,easy,easy,easy,easy"
+    nightly = "extend cal pool --days 1 {all_easy}"
     expect run_command(nightly).stdout.contains("runs out on 2027-01-07, with 1 held back")
     for exit_code in [0, 0, 1] {
       move_clock(day)
@@ -138,10 +163,7 @@ test "a dry run prints what the real run will, and saves nothing" with scenarios
   with_pool(() => {
     previewed = run_command("extend cal pool --dry-run")
     expect saved() == ""
-    expect previewed == CommandResult {
-      ..run_command("extend cal pool"),
-      stderr: "puzzles: this is a dry run, so nothing was saved\n",
-    }
+    expect previewed == CommandResult { ..run_command("extend cal pool"), stderr: dry_run_line }
 
     expect run_command("extend typo pool --dry-run") == run_command("extend typo pool")
   })
@@ -188,7 +210,7 @@ test "a date that ships while a run is planning stays empty"
     with Fs, Disk, FileInfo, FileControl = FakeDisk.new(),
       Env = FakeEnv.new(),
       Clock = FakeClock.new() {
-  midnight = time.parse("2027-01-04T00:00:00Z") else panic("that's a time")
+  midnight = moment("2027-01-04T00:00:00Z")
   Clock.ms = midnight.ms()
   Clock.now.answer_next(midnight - 1s)
 
@@ -216,23 +238,17 @@ const star = "..Y../YYYYY/.Y.Y."
 
 // Starts with an empty pool, and a calendar that has these dates, names and pictures, in this
 // order.
-fn with_history(history: [(Str, Str, Str)], scene: fn()) {
+fn with_history(history: [(Str, Str, Str)], withdrawn: [(Str, Str, Str)] = [], scene: fn()) {
   with_tool(() => {
-    write_file("cal", "\{\"entries\":{entries_json(history)}}")
+    write_file("cal", calendar_json(history, withdrawn))
     write_file("pool/.keep", "")
     scene()
   })
 }
 
-// The same, for a calendar that has withdrawn entries too.
-fn with_withdrawn(history: [(Str, Str, Str)], withdrawn: [(Str, Str, Str)], scene: fn()) {
-  with_history([], () => {
-    write_file(
-      "cal",
-      "\{\"entries\":{entries_json(history)},\"withdrawn\":{entries_json(withdrawn)}}",
-    )
-    scene()
-  })
+fn calendar_json(history: [(Str, Str, Str)], withdrawn: [(Str, Str, Str)] = []) -> Text {
+  rest = if withdrawn.is_empty() { "" } else { ",\"withdrawn\":{entries_json(withdrawn)}" }
+  "\{\"entries\":{entries_json(history)}{rest}}"
 }
 
 fn entries_json(history: [(Str, Str, Str)]) -> Text {
@@ -254,9 +270,9 @@ fn changed_line(name: Str, date: Str, advice: Str) -> Text {
 test "a changed file can be placed to correct it, until one of its dates ships" with scenarios {
   with_history([("2035-01-01", "heart", heart), ("2027-03-02", "heart", star)], () => {
     add_puzzle("heart", "easy", mended_heart)
-    midnight = time.parse("2027-03-02T00:00:00Z") else panic("that's a time")
-    (moment, advice, exit_code) = each((midnight - 1m, place_it, 0), (midnight, rename_it, 2))
-    move_clock(moment - Clock.now())
+    midnight = moment("2027-03-02T00:00:00Z")
+    (now, advice, exit_code) = each((midnight - 1m, place_it, 0), (midnight, rename_it, 2))
+    set_clock(now)
     expect run_command("extend cal pool").stderr == changed_line("heart", "2035-01-01", advice)
     expect run_command("place cal 2035-01-01 pool/heart.txt").exit_code == exit_code
     expect run_command("extend cal pool").stderr.is_empty() == (exit_code == 0)
@@ -292,8 +308,7 @@ test "a dry run skips a changed file too, and gives its latest date" with scenar
     add_puzzle("star", "easy", star)
     expect run_command("extend cal pool --from 2035-01-01 --days 1 --dry-run") == CommandResult {
       exit_code: 1,
-      stderr: changed_line("heart", "2020-04-06", rename_it)
-        + "puzzles: this is a dry run, so nothing was saved\n",
+      stderr: changed_line("heart", "2020-04-06", rename_it) + dry_run_line,
       stdout: """
         2035-01-01 Mon  easy  star.txt
         2035-01-01 to 2035-01-01: 1 added, 0 empty
@@ -371,13 +386,12 @@ test "two runs at once can't publish two versions of a file" with scenarios {
 test "the options set the pattern and the spacing" with scenarios {
   with_pool(() => {
     add_puzzle("ape", "easy", "babb/ccaa/bbca")
-    all_easy = "--pattern easy,easy,easy,easy,easy,easy,easy --days 7"
     (options, expected) = each(
       ("", "01-04 ant, 01-05 bee"),
       ("--gap-days 5", "01-04 ant, 01-05 bee, 01-09 ape"),
       ("--near-cells 1", "01-04 ant, 01-05 ape, 01-06 bee"),
     )
-    expect run_command("extend cal pool {all_easy} {options}").exit_code == 1
+    expect run_command("extend cal pool {all_easy} --days 7 {options}").exit_code == 1
     expect saved() == expected
   })
 }
@@ -554,8 +568,7 @@ test "two runs at once act as if one ran after the other" with scenarios {
 fn write_pool(folder: Str, files: [Puzzle]) {
   write_file("{folder}/.keep", "")
   for file in files {
-    rows = file.board.rows().join("\n")
-    write_file("{folder}/{file.name}", "difficulty: {file.difficulty}\n{rows}\n")
+    write_puzzle("{folder}/{file.name}", file.difficulty, file.board.rows().join("/"))
   }
 }
 
@@ -574,8 +587,7 @@ fn words_of(given: model.Options) -> Text {
 
 test "changed files are reported, and otherwise a run goes as if they weren't there" (case: Case)
     with scenarios {
-  with_tool(() => {
-    move_clock((time.parse("2027-01-03T12:00:00Z") else panic("that's a time")) - Clock.now())
+  with_case(case, () => {
     var others = List<Puzzle>(), stderr = ""
     for file in case.pool() {
       if model.changed_since(case.calendar().entries, file) is some(number) {
@@ -589,9 +601,8 @@ test "changed files are reported, and otherwise a run goes as if they weren't th
       }
     }
 
-    write_pool("pool", case.pool())
     write_pool("others", others)
-    for name in ["cal", "control"] { write_file(name, calendar_file.encode(case.calendar())) }
+    write_file("control", calendar_file.encode(case.calendar()))
     control = run_command("extend control others --days 3 {options_of(case)}")
     expect control.stderr == ""
     expect run_command("extend cal pool --days 3 {options_of(case)}") == CommandResult {
@@ -613,10 +624,7 @@ test "as days pass, each run saves and reports what the slow model gives" (
   case: Case,
   runs: [Run; 3],
 ) with scenarios {
-  with_tool(() => {
-    move_clock((time.parse("2027-01-03T12:00:00Z") else panic("that's a time")) - Clock.now())
-    write_file("cal", calendar_file.encode(case.calendar()))
-    write_pool("pool", case.pool())
+  with_case(case, () => {
     withdrawn = case.calendar().withdrawn
     var entries = copy case.calendar().entries, first = monday
     for run in runs {
@@ -688,7 +696,7 @@ test "list fails as extend does" with scenarios {
 const turned_heart = "##g#/#ggg/ggg#/#ggg/g#g#"
 
 test "a withdrawn board gets no date, and one line among the repeats" with scenarios {
-  with_withdrawn([], [("2035-01-01", "heart", heart)], () => {
+  with_history([], withdrawn: [("2035-01-01", "heart", heart)], () => {
     add_puzzle("heart", "easy", heart)
     add_puzzle("love", each("easy", "hard", "esay"), turned_heart)
     for name in ["astra", "lone", "star"] { add_puzzle(name, "easy", star) }
@@ -713,7 +721,8 @@ test "a withdrawn board gets no date, and one line among the repeats" with scena
 
 test "a withdrawn board that's changed, or repeats an entry, is treated as that" with scenarios {
   history = [("2020-01-06", "heart", heart), ("2020-01-07", "boat", "ab")]
-  with_withdrawn(history, [("2035-01-01", "love", heart), ("2035-01-02", "star", star)], () => {
+  withdrawn = [("2035-01-01", "love", heart), ("2035-01-02", "star", star)]
+  with_history(history, withdrawn, () => {
     for name in ["heart", "love"] { add_puzzle(name, "easy", heart) }
     add_puzzle("boat", "easy", star)
     result = run_command("extend cal pool --from 2035-01-01 --days 1")
@@ -725,8 +734,7 @@ test "a withdrawn board that's changed, or repeats an entry, is treated as that"
 
 test "but for its line, a run goes as if a withdrawn file weren't there" (case: Case)
     with scenarios {
-  with_tool(() => {
-    move_clock((time.parse("2027-01-03T12:00:00Z") else panic("that's a time")) - Clock.now())
+  with_case(case, () => {
     calendar = case.calendar()
     withdrawn = case.pool().filter(file => {
       model.is_withdrawn(calendar.withdrawn, file)
@@ -734,9 +742,7 @@ test "but for its line, a run goes as if a withdrawn file weren't there" (case: 
         and calendar.entries.all((_, entry) => model.distance(file.board, entry.board) != 0)
     })
 
-    write_pool("pool", case.pool())
     write_pool("others", case.pool().filter(file => not withdrawn.has(file)))
-    write_file("cal", calendar_file.encode(calendar))
     write_file("control", calendar_file.encode(Case { ..case, withdrawn: [] }.calendar()))
     control = run_command("extend control others --days 3 {options_of(case)}")
     result = run_command("extend cal pool --days 3 {options_of(case)}")
@@ -752,6 +758,8 @@ test "but for its line, a run goes as if a withdrawn file weren't there" (case: 
 
 const target = "RRRRR/RYYYR/RYBYR/RYYYR/RRRRR"
 const boat = "..R../..RR./..R../BBBBB/.BBB."
+const tree = "..G../.GGG./GGGGG/..B../..B.."
+const tall_heart = ".R.R./RRRRR/RRRRR/.RRR./..R.."
 const broken_heart = ".R.R./RRRRR/RRRRR/.RRR./..R.R"
 
 // Tuesday's heart has a stray cell. Its file has been corrected, and cupid.txt repeats the old one.
@@ -764,7 +772,7 @@ fn with_broken_heart(scene: fn()) {
 
   with_history(history, () => {
     add_puzzle("boat", "easy", boat)
-    add_puzzle("heart", "easy", ".R.R./RRRRR/RRRRR/.RRR./..R..")
+    add_puzzle("heart", "easy", tall_heart)
     add_puzzle("cupid", "easy", "g#g##/#ggg#/ggggg/ggggg/#g#g#")
     add_puzzle("star", "easy", star)
     scene()
@@ -838,10 +846,10 @@ test "a date that ships while it's being amended keeps its puzzle"
     with Fs, Disk, FileInfo, FileControl = FakeDisk.new(),
       Env = FakeEnv.new(),
       Clock = FakeClock.new() {
-  was = entries_json([("2027-01-04", "heart", heart)])
-  io.save("cal", "\{\"entries\":{was}}")
+  was = calendar_json([("2027-01-04", "heart", heart)])
+  io.save("cal", was)
 
-  midnight = time.parse("2027-01-04T00:00:00Z") else panic("that's a time")
+  midnight = moment("2027-01-04T00:00:00Z")
   Clock.ms = midnight.ms()
   Clock.now.answer_next(midnight - 1s)
   amendment = each(
@@ -850,7 +858,7 @@ test "a date that ships while it's being amended keeps its puzzle"
     Amendment.swap(monday + 1, monday, GivenSpacing {}),
   )
   expect amend_calendar("cal", amendment) fails Refusal.shipped(monday)
-  expect io.read_text("cal") == "\{\"entries\":{was}}"
+  expect io.read_text("cal") == was
 }
 
 fn place_on(date: Day, name: Str, picture: Str) -> Amendment {
@@ -861,14 +869,14 @@ test "a puzzle that ships while it's being moved isn't published twice"
     with Fs, Disk, FileInfo, FileControl = FakeDisk.new(),
       Env = FakeEnv.new(),
       Clock = FakeClock.new() {
-  was = entries_json([("2027-01-04", "heart", heart)])
-  io.save("cal", "\{\"entries\":{was}}")
+  was = calendar_json([("2027-01-04", "heart", heart)])
+  io.save("cal", was)
 
-  midnight = time.parse("2027-01-04T00:00:00Z") else panic("that's a time")
+  midnight = moment("2027-01-04T00:00:00Z")
   Clock.ms = midnight.ms()
   Clock.now.answer_next(midnight - 1s)
   expect amend_calendar("cal", place_on(monday + 7, "heart.txt", heart)) fails Refusal.published(_)
-  expect io.read_text("cal") == "\{\"entries\":{was}}"
+  expect io.read_text("cal") == was
 }
 
 test "a withdrawal whose output is lost is kept, and named on standard error" with scenarios {
@@ -928,7 +936,7 @@ fn with_christmas(scene: fn()) {
   ]
 
   with_history(history, () => {
-    write_file("holidays/tree.txt", "difficulty: medium\n..G..\n.GGG.\nGGGGG\n..B..\n..B..\n")
+    write_puzzle("holidays/tree.txt", "medium", tree)
     add_puzzle("boat", "easy", boat)
     add_puzzle("star", "easy", star)
     scene()
@@ -969,10 +977,8 @@ test "place moves and corrects a puzzle, and the one that it removes is a candid
 test "a dry run of place prints what the real one will, and saves nothing" with scenarios {
   with_christmas(() => {
     was = read_file("cal")
-    expect run_command("{place_tree} --dry-run") == CommandResult {
-      stdout: tree_lines,
-      stderr: "puzzles: this is a dry run, so nothing was saved\n",
-    }
+    expect run_command("{place_tree} --dry-run")
+      == CommandResult { stdout: tree_lines, stderr: dry_run_line }
 
     expect read_file("cal") == was
   })
@@ -1071,7 +1077,7 @@ test "whatever fails, a placement is made whole or not at all" with scenarios {
 
 test "a placement takes turns with other runs" with scenarios {
   with_christmas(() => {
-    add_puzzle("fir", "easy", "..G../.GGG./GGGGG/..B../..B..")
+    add_puzzle("fir", "easy", tree)
     check_concurrent(
       place_tree,
       each(
@@ -1093,11 +1099,11 @@ fn with_new_year(scene: fn()) {
   history = [
     ("2020-01-04", "target", target),
     ("2035-01-01", "boat", boat),
-    ("2035-01-02", "heart", ".R.R./RRRRR/RRRRR/.RRR./..R.."),
+    ("2035-01-02", "heart", tall_heart),
   ]
 
-  with_withdrawn(history, [("2035-01-08", "star", star)], () => {
-    write_file("tree.txt", "difficulty: medium\n..G..\n.GGG.\nGGGGG\n..B..\n..B..\n")
+  with_history(history, withdrawn: [("2035-01-08", "star", star)], () => {
+    write_puzzle("tree.txt", "medium", tree)
     expect run_command("place cal 2035-01-04 tree.txt").exit_code == 0
     add_puzzle("ant", "easy", "ss#ss/#####/s#s#s")
     add_puzzle("boat", "easy", boat)
@@ -1119,7 +1125,7 @@ test "swap trades two puzzles or moves one, and extend fills the date that it le
         2035-12-25: moved tree.txt from 2035-01-02
 
         """,
-      stderr: "puzzles: this is a dry run, so nothing was saved\n",
+      stderr: dry_run_line,
     }
 
     expect run_command("extend cal pool --from 2035-01-01 --days 2") == CommandResult {
@@ -1189,7 +1195,6 @@ test "swap refuses to move a board within the gap of a near one, shipped or not"
   ]
 
   with_history(history, () => {
-    move_clock((time.parse("2027-01-03T12:00:00Z") else panic("that's a time")) - Clock.now())
     for (dates, message) in [
       ("2035-01-01 2027-03-31", "mended.txt is near love.txt, which has 2027-01-01"),
       ("2035-01-01 2035-06-01", "mended.txt is near heart.txt, which has 2035-07-01"),
@@ -1314,9 +1319,6 @@ fn take_steps(
   options: fn(Int) -> model.Options,
   check: fn(Step, Day, Calendar, Calendar),
 ) {
-  move_clock((time.parse("2027-01-03T12:00:00Z") else panic("that's a time")) - Clock.now())
-  write_file("cal", calendar_file.encode(case.calendar()))
-  write_pool("pool", case.pool())
   var state = model.State { entries: case.calendar().entries, withdrawn: case.calendar().withdrawn }
   var today = monday - 1
   for at, step in steps {
@@ -1364,8 +1366,8 @@ fn take_steps(
 
 test "any mix of commands does what the slow model does" (case: Case, steps: [Step; 10])
     with scenarios {
-  with_tool(
-    () => take_steps(
+  with_case(case, () => {
+    take_steps(
       case,
       steps,
       _ => spacing_of(case),
@@ -1375,7 +1377,7 @@ test "any mix of commands does what the slow model does" (case: Case, steps: [St
           == upcoming.map(number => "{time.Date.from_day_number(number)}")
       },
     )
-  )
+  })
 }
 
 test "whichever spacing options each command is given, it does what the slow model does" (
@@ -1383,14 +1385,16 @@ test "whichever spacing options each command is given, it does what the slow mod
   steps: [Step; 10],
   options: [model.Options; 10],
 ) with scenarios {
-  with_tool(() => take_steps(case, steps, at => options[at], (_, _, _, _) => {}))
+  with_case(case, () => take_steps(case, steps, at => options[at], (_, _, _, _) => {}))
 }
 
 test "from an empty calendar, no mix of commands harms a player" (case: Case, steps: [Step; 10])
     with scenarios {
-  with_tool(
+  empty = Case { ..case, published: [] }
+  with_case(
+    empty,
     () => take_steps(
-      Case { ..case, published: [] },
+      empty,
       steps,
       _ => spacing_of(case),
       (step, today, was, now) => {
@@ -1410,7 +1414,7 @@ test "from an empty calendar, no mix of commands harms a player" (case: Case, st
           }
         }
       },
-    )
+    ),
   )
 }
 
@@ -1571,12 +1575,12 @@ test "on any machine, a command goes as it would where the players are" (
     write_file("control", was)
 
     // It's Monday 2027-01-04 for the players.
-    midnight = time.parse("2027-01-04T00:00:00Z") else panic("that's a time")
-    move_clock(midnight + 1m * (minute - players.minutes) - Clock.now())
+    midnight = moment("2027-01-04T00:00:00Z")
+    set_clock(midnight + 1m * (minute - players.minutes))
     date = if is_for_today { "2027-01-04" } else { "2027-01-05" }
     dry_run = if is_dry_run { "--dry-run" } else { "" }
     arguments = match verb {
-      :extend => "pool --days 2 --pattern easy,easy,easy,easy,easy,easy,easy {dry_run}"
+      :extend => "pool --days 2 {all_easy} {dry_run}"
       :list => ""
       :withdraw => copy date
       :place => "{date} pool/{if is_for_today { "boat" } else { "heart" }}.txt {dry_run}"
@@ -1603,7 +1607,7 @@ test "a date that begins for the players during a command stays as it was"
       Env = FakeEnv.new(),
       Clock = FakeClock.new() {
   io.save("cal", `{"time_zone":"Asia/Tokyo","entries":[]}`)
-  midnight = time.parse("2027-01-04T00:00:00+09:00") else panic("that's a time")
+  midnight = moment("2027-01-04T00:00:00+09:00")
   Clock.ms = midnight.ms()
   Clock.now.answer_next(midnight - 1s)
   if each(true, false) {
@@ -1626,13 +1630,14 @@ test "of two runs at once with different time zones, one is refused" with scenar
   })
 }
 
+const house = "..R../.RRR./RRRRR/.YYY./.YBY."
 const night_house = "..B../.BBB./BBBBB/.GYG./.GKG."
 
 // The demo's two houses are one cell apart, and the first of them has 2035-01-03.
 fn with_houses(scene: fn()) {
   with_history([("2035-01-03", "house-at-night", night_house)], () => {
     add_puzzle("house-at-night", "medium", night_house)
-    add_puzzle("house", "medium", "..R../.RRR./RRRRR/.YYY./.YBY.")
+    add_puzzle("house", "medium", house)
     scene()
   })
 }
@@ -1734,7 +1739,7 @@ test "a command keeps to the spacing that it's given, or else to the last that e
     }
 
     arguments = match verb {
-      :extend => "pool --from {date} --days 1 --pattern easy,easy,easy,easy,easy,easy,easy"
+      :extend => "pool --from {date} --days 1 {all_easy}"
       :place => "{date} pool/new.txt"
       :swap => "{date} 2200-01-01"
     }
@@ -1747,12 +1752,9 @@ test "a command keeps to the spacing that it's given, or else to the last that e
 
 test "a pool's file isn't called changed because another of its name was placed" with scenarios {
   with_history([], () => {
-    write_file(
-      "holidays/tree.txt",
-      "difficulty: medium\n..Y..\n..G..\n.GrG.\nGGGrG\n..B..\n.BBB.\n",
-    )
-    add_puzzle("tree", "medium", "..G../.GGG./GGGGG/..B../..B..")
-    add_puzzle("house", "medium", "..R../.RRR./RRRRR/.YYY./.YBY.")
+    write_puzzle("holidays/tree.txt", "medium", "..Y../..G../.GrG./GGGrG/..B../.BBB.")
+    add_puzzle("tree", "medium", tree)
+    add_puzzle("house", "medium", house)
     expect run_command(place_tree).exit_code == 0
     expect run_command("extend cal pool --from 2035-01-03 --days 1") == CommandResult {
       exit_code: 1,
@@ -1777,10 +1779,7 @@ test "following the advice on a skipped file costs no entry, and ends the compla
   case: Case,
   renames: Bool,
 ) with scenarios {
-  with_tool(() => {
-    move_clock((time.parse("2027-01-03T12:00:00Z") else panic("that's a time")) - Clock.now())
-    write_file("cal", calendar_file.encode(case.calendar()))
-    write_pool("pool", case.pool())
+  with_case(case, () => {
     var pool = case.pool()
     for line in run_command("extend cal pool --days 1 --dry-run").stderr.lines() {
       (name, some(reason)) = (line.strip_prefix("puzzles: skipped ") else continue).cut(':')
@@ -1809,13 +1808,12 @@ test "following the advice on a skipped file costs no entry, and ends the compla
   })
 }
 
-test "one piped puzzle doesn't remove another" with scenarios {
+// Every piped puzzle would have that name, so each would remove the last. test/run.sh has real
+// pipes.
+test "place refuses a file called stdin, and keeps an entry of that name" with scenarios {
   with_tool(() => {
-    write_file(
-      "cal",
-      "\{\"entries\":{entries_json([("2035-02-14", "stdin", heart)]).replace(".txt", "")}}",
-    )
-    write_file("stdin", "difficulty: medium\n..G..\n.GGG.\nGGGGG\n..B..\n..B..\n")
+    write_file("cal", calendar_json([("2035-02-14", "stdin", heart)]).replace(".txt", ""))
+    write_puzzle("stdin", "medium", tree)
     expect_refusal("place cal 2035-12-25 stdin", "stdin: a puzzle's name has to end in .txt")
 
     // An entry that already has such a name stays valid.
