@@ -8,26 +8,12 @@ import server/scenarios {
 }
 import ./model
 import ./samples { Case, FileNumber, Sketch, monday }
-
-fn moment(text: Str) -> Moment { time.parse(text) else panic("that's a time") }
-
-fn set_clock(to: Moment) { move_clock(to - Clock.now()) }
-
-// Every scene starts at noon UTC on Sunday 2027-01-03, the day before `monday`.
-fn with_tool(scene: fn()) {
-  scenarios.run(main, autostart: false, () => {
-    set_clock(moment("2027-01-03T12:00:00Z"))
-    scene()
-  })
-}
-
-// Starts with a generated calendar and pool.
-fn with_case(case: Case, scene: fn()) {
-  with_tool(() => {
-    write_file("cal", calendar_file.encode(case.calendar()))
-    write_pool("pool", case.pool())
-    scene()
-  })
+import ./scenes/setup {
+  add_puzzle, all_easy, boat, calendar_json, changed_line, dry_run_line, expect_refusal, heart,
+  house, mended_heart, moment, options_of, pattern_of, place_it, place_tree, refusal, rename_it,
+  saved, saved_calendar, set_clock, spacing_of, star, tall_heart, target, tree, turned_heart,
+  with_broken_heart, with_case, with_christmas, with_history, with_houses, with_pool, with_tool,
+  words_of, write_pool, write_puzzle,
 }
 
 test "init makes an empty calendar, and never replaces a file" with scenarios {
@@ -43,47 +29,6 @@ test "init makes an empty calendar, and never replaces a file" with scenarios {
 
 test "whatever fails, init makes a whole calendar or none" with scenarios {
   with_tool(() => check_all_or_nothing("init cal"))
-}
-
-// Starts with an empty calendar and four unlike puzzles.
-fn with_pool(scene: fn()) {
-  with_tool(() => {
-    add_puzzle("ant", "easy", "aabb/ccaa/bbcc")
-    add_puzzle("bee", "easy", "ab/ba")
-    add_puzzle("cat", "medium", "abc/abc")
-    add_puzzle("dog", "hard", "abcde")
-    expect run_command("init cal") == CommandResult {}
-    scene()
-  })
-}
-
-// A picture has slashes between its rows. Neither it nor the difficulty has to be valid.
-fn write_puzzle(path: Str, difficulty: Str, picture: Str) {
-  write_file(path, "difficulty: {difficulty}\n{picture.replace("/", "\n")}\n")
-}
-
-fn add_puzzle(name: Str, difficulty: Str, picture: Str) {
-  write_puzzle("pool/{name}.txt", difficulty, picture)
-}
-
-fn saved_calendar() -> Calendar {
-  calendar_file.decode(read_file("cal") else panic("there's a calendar"))
-}
-
-// Lists what the calendar's file holds, as in "01-04 ant".
-fn saved() -> Text {
-  saved_calendar().entries
-    .map((number, puzzle) => {
-      "{"{time.Date.from_day_number(number)}"[5..]} {puzzle.name.trim_suffix(".txt")}"
-    })
-    .join(", ")
-}
-
-const all_easy = "--pattern easy,easy,easy,easy,easy,easy,easy"
-const dry_run_line = "puzzles: this is a dry run, so nothing was saved\n"
-
-fn refusal(message: Str) -> CommandResult {
-  CommandResult { exit_code: 2, stderr: "puzzles: {message}\n" }
 }
 
 test "extend fills the dates from tomorrow, and reports one that stays empty" with scenarios {
@@ -230,41 +175,6 @@ test "a published board is remembered after its file has changed" with scenarios
     expect result.exit_code == 1 and result.stderr == changed_line("ant", "2027-01-04", place_it)
     expect saved() == "01-04 ant, 01-05 bee"
   })
-}
-
-const heart = ".R.R./RRRRR/.RRR./..R.R"
-const mended_heart = ".R.R./RRRRR/.RRR./..R.."
-const star = "..Y../YYYYY/.Y.Y."
-
-// Starts with an empty pool, and a calendar that has these dates, names and pictures, in this
-// order.
-fn with_history(history: [(Str, Str, Str)], withdrawn: [(Str, Str, Str)] = [], scene: fn()) {
-  with_tool(() => {
-    write_file("cal", calendar_json(history, withdrawn))
-    write_file("pool/.keep", "")
-    scene()
-  })
-}
-
-fn calendar_json(history: [(Str, Str, Str)], withdrawn: [(Str, Str, Str)] = []) -> Text {
-  rest = if withdrawn.is_empty() { "" } else { ",\"withdrawn\":{entries_json(withdrawn)}" }
-  "\{\"entries\":{entries_json(history)}{rest}}"
-}
-
-fn entries_json(history: [(Str, Str, Str)]) -> Text {
-  entries = history.map(((date, name, picture)) => {
-    rows = picture.split('/').map(row => "\"{row}\"").join(",")
-    "\{\"date\":\"{date}\",\"difficulty\":\"easy\",\"puzzle\":\"{name}.txt\",\"rows\":[{rows}]}"
-  })
-
-  "[{entries.join(",")}]"
-}
-
-const rename_it = "rename it to publish it as a new puzzle, or take it out of the pool"
-const place_it = "place it there only if you changed it to replace that board, or else rename it or take it out of the pool"
-
-fn changed_line(name: Str, date: Str, advice: Str) -> Text {
-  "puzzles: skipped {name}.txt: {date} has another board under that name; {advice}\n"
 }
 
 test "a changed file can be placed to correct it, until one of its dates ships" with scenarios {
@@ -565,26 +475,6 @@ test "two runs at once act as if one ran after the other" with scenarios {
   })
 }
 
-fn write_pool(folder: Str, files: [Puzzle]) {
-  write_file("{folder}/.keep", "")
-  for file in files {
-    write_puzzle("{folder}/{file.name}", file.difficulty, file.board.rows().join("/"))
-  }
-}
-
-fn options_of(case: Case) -> Text { "{pattern_of(case)} {words_of(spacing_of(case))}" }
-
-fn pattern_of(case: Case) -> Text { "--pattern {case.week.map(level => level.name).join(",")}" }
-
-fn spacing_of(case: Case) -> model.Options {
-  model.Options { near_cells: case.near_cells, gap_days: case.gap_days }
-}
-
-fn words_of(given: model.Options) -> Text {
-  (given.near_cells.map(cells => "--near-cells {cells} ") else "")
-    + (given.gap_days.map(days => "--gap-days {days}") else "")
-}
-
 test "changed files are reported, and otherwise a run goes as if they weren't there" (case: Case)
     with scenarios {
   with_case(case, () => {
@@ -693,8 +583,6 @@ test "list fails as extend does" with scenarios {
   })
 }
 
-const turned_heart = "##g#/#ggg/ggg#/#ggg/g#g#"
-
 test "a withdrawn board gets no date, and one line among the repeats" with scenarios {
   with_history([], withdrawn: [("2035-01-01", "heart", heart)], () => {
     add_puzzle("heart", "easy", heart)
@@ -754,36 +642,6 @@ test "but for its line, a run goes as if a withdrawn file weren't there" (case: 
     expect lines.filter(line => not own_lines.has(line))
       == control.stdout.lines().filter(line => not line.is_empty())
   })
-}
-
-const target = "RRRRR/RYYYR/RYBYR/RYYYR/RRRRR"
-const boat = "..R../..RR./..R../BBBBB/.BBB."
-const tree = "..G../.GGG./GGGGG/..B../..B.."
-const tall_heart = ".R.R./RRRRR/RRRRR/.RRR./..R.."
-const broken_heart = ".R.R./RRRRR/RRRRR/.RRR./..R.R"
-
-// Tuesday's heart has a stray cell. Its file has been corrected, and cupid.txt repeats the old one.
-fn with_broken_heart(scene: fn()) {
-  history = [
-    ("2020-01-04", "target", target),
-    ("2035-01-01", "boat", boat),
-    ("2035-01-02", "heart", broken_heart),
-  ]
-
-  with_history(history, () => {
-    add_puzzle("boat", "easy", boat)
-    add_puzzle("heart", "easy", tall_heart)
-    add_puzzle("cupid", "easy", "g#g##/#ggg#/ggggg/ggggg/#g#g#")
-    add_puzzle("star", "easy", star)
-    scene()
-  })
-}
-
-// Runs a command that has to be refused with this message, and to leave the calendar as it was.
-fn expect_refusal(command: Str, message: Str) {
-  was = read_file("cal")
-  expect run_command(command) == refusal(message)
-  expect read_file("cal") == was
 }
 
 test "a withdrawn puzzle's date and name are free for its corrected file" with scenarios {
@@ -921,27 +779,8 @@ test "a withdrawn board may be placed, once it's the gap away from a near one" w
   })
 }
 
-const place_tree = "place cal 2035-12-25 holidays/tree.txt"
-
 const tree_lines =
   "2035-01-04: removed tree.txt\n2035-12-25: removed star.txt\n2035-12-25: placed tree.txt\n"
-
-// Christmas has a star. The tree is in January, and its file has been corrected.
-fn with_christmas(scene: fn()) {
-  history = [
-    ("2020-01-04", "target", target),
-    ("2035-01-01", "boat", boat),
-    ("2035-01-04", "tree", "..G../.GGG./GGGG./..B../..B.."),
-    ("2035-12-25", "star", star),
-  ]
-
-  with_history(history, () => {
-    write_puzzle("holidays/tree.txt", "medium", tree)
-    add_puzzle("boat", "easy", boat)
-    add_puzzle("star", "easy", star)
-    scene()
-  })
-}
 
 test "place moves and corrects a puzzle, and the one that it removes is a candidate"
     with scenarios {
@@ -1627,18 +1466,6 @@ test "of two runs at once with different time zones, one is refused" with scenar
     )
     expect saved_calendar().entries.size
       == if saved_calendar().settings.time_zone == "UTC" { 2 } else { 1 }
-  })
-}
-
-const house = "..R../.RRR./RRRRR/.YYY./.YBY."
-const night_house = "..B../.BBB./BBBBB/.GYG./.GKG."
-
-// The demo's two houses are one cell apart, and the first of them has 2035-01-03.
-fn with_houses(scene: fn()) {
-  with_history([("2035-01-03", "house-at-night", night_house)], () => {
-    add_puzzle("house-at-night", "medium", night_house)
-    add_puzzle("house", "medium", house)
-    scene()
   })
 }
 
