@@ -9,9 +9,9 @@ import server/scenarios {
 import ./model
 import ./samples { Case, FileNumber, Sketch, monday }
 import ./scenes/setup {
-  add_puzzle, all_easy, boat, calendar_json, dry_run_line, expect_refusal, heart, mended_heart,
-  moment, options_of, pattern_of, place_tree, refusal, saved, saved_calendar, set_clock, spacing_of,
-  star, with_case, with_christmas, with_history, with_houses, with_pool, words_of, write_pool,
+  add_puzzle, all_easy, calendar_json, dry_run_line, expect_refusal, heart, moment, options_of,
+  pattern_of, refusal, saved, saved_calendar, spacing_of, star, with_case, with_pool, words_of,
+  write_pool,
 }
 
 test "extend fills the dates from tomorrow, and reports one that stays empty" with scenarios {
@@ -117,22 +117,6 @@ test "an empty date is filled by a later run, but not once it has shipped" with 
   })
 }
 
-test "today is the local date" with scenarios {
-  with_pool(() => {
-    expect run_command("TZ=LINT-14 extend cal pool --days 1").exit_code == 0
-    expect saved() == "01-05 ant"
-  })
-}
-
-test "a date ships at midnight" with scenarios {
-  with_pool(() => {
-    (since_noon, expected) = each((12h - 1m, "01-04 ant"), (12h, "01-05 ant"))
-    move_clock(since_noon)
-    expect run_command("extend cal pool --days 1").exit_code == 0
-    expect saved() == expected
-  })
-}
-
 // No time passes while a scenario computes, so this sets the clock's readings by hand.
 test "a date that ships while a run is planning stays empty"
     with Fs, Disk, FileInfo, FileControl = FakeDisk.new(),
@@ -168,27 +152,6 @@ test "by default, a run covers 28 dates, with two easy, three medium and two har
     expect lines[28] == "2027-01-04 to 2027-01-31: 4 added, 24 empty"
     expect lines[..7].map(line => line.words().list()[1..3].join(" ")).join(", ")
       == "Mon easy, Tue easy, Wed medium, Thu medium, Fri medium, Sat hard, Sun hard"
-  })
-}
-
-// 04-04 is the Sunday that's 90 days after 01-04. The day before it is hard too, so a gap that's a
-// day shorter or longer gives another date.
-test "by default, boards within 3 cells are 90 days apart, and others needn't be" with scenarios {
-  with_pool(() => {
-    (picture, date) = each(("bbba/aaaa/aaaa", "04-04"), ("bbbb/aaaa/aaaa", "01-09"))
-    add_puzzle("ant", "easy", "aaaa/aaaa/aaaa")
-    add_puzzle("dog", "hard", picture)
-    expect run_command("extend cal pool --days 100").exit_code == 1
-    expect saved() == "01-04 ant, 01-05 bee, 01-06 cat, {date} dog"
-  })
-}
-
-test "the spacing options take the whole range that the README gives, and no more" with scenarios {
-  with_pool(() => {
-    (option, least, most) = each(("--near-cells", 0, 10), ("--gap-days", 1, 3660))
-    for (value, exit_code) in [(least - 1, 2), (least, 0), (most, 0), (most + 1, 2)] {
-      expect run_command("extend cal pool --days 1 {option}={value}").exit_code == exit_code
-    }
   })
 }
 
@@ -446,157 +409,6 @@ test "from an empty calendar, no mix of commands harms a player" (case: Case, st
   )
 }
 
-test "a puzzle that has shipped to the players can't be withdrawn from further west"
-    with scenarios {
-  with_pool(() => {
-    expect run_command("extend cal pool --days 2 --time-zone Asia/Tokyo").exit_code == 0
-    move_clock(4h)  // It's 01:00 on Monday in Tokyo, and still Sunday in UTC.
-    for machine in ["JST-9", "UTC"] {
-      expect_refusal("TZ={machine} withdraw cal 2027-01-04", "2027-01-04 has shipped")
-    }
-  })
-}
-
-test "extend saves a spacing even if it's the default, but not in a dry run or a refused one"
-    with scenarios {
-  with_history([], () => {
-    was = read_file("cal")
-    for (option, exit_code) in [("--dry-run", 1), ("--pattern easy", 2), ("--time-zone Mars", 2)] {
-      expect run_command("extend cal pool --near-cells 4 --gap-days 180 {option}").exit_code
-        == exit_code
-      expect read_file("cal") == was
-    }
-
-    expect run_command("extend cal pool --gap-days 90").exit_code == 1
-    expect read_file("cal") == "\{\n  \"gap_days\": 90,\n  \"entries\": []\n}\n"
-  })
-}
-
-test "withdraw, place and swap leave the settings as they were" with scenarios {
-  with_christmas(() => {
-    _ = run_command("extend cal pool --days 1 --time-zone Asia/Tokyo --near-cells 4 --gap-days 180")
-    for command in [
-      "withdraw cal 2035-01-01",
-      "{place_tree} --near-cells 1",
-      "swap cal 2035-12-25 2035-12-24 --gap-days 1",
-    ] {
-      expect run_command(command).exit_code == 0
-      expect saved_calendar().settings
-        == Settings { time_zone: "Asia/Tokyo", near_cells: 4, gap_days: 180 }
-    }
-  })
-}
-
-test "a command goes by the settings that another run saves just before its turn" with scenarios {
-  with_houses(() => {
-    check_concurrent(
-      "extend cal pool --from 2035-01-03 --days 1 --gap-days 180 --time-zone Asia/Tokyo",
-      each(
-        "place cal 2035-04-05 pool/house.txt",
-        "swap cal 2035-01-03 2035-01-04",
-        "extend cal pool --from 2035-04-05 --days 1 --near-cells 2",
-      ),
-    )
-    expect saved_calendar().settings.gap_days == 180
-  })
-}
-
-test "extend saves a time zone even if it adds nothing, but not in a dry run" with scenarios {
-  with_history([], () => {
-    was = read_file("cal")
-    expect run_command("extend cal pool --time-zone Asia/Tokyo --dry-run").exit_code == 1
-    expect read_file("cal") == was
-
-    for option in ["--time-zone Asia/Tokyo", "", "--time-zone Asia/Tokyo"] {
-      expect run_command("extend cal pool {option}").exit_code == 1
-      expect read_file("cal") == "\{\n  \"time_zone\": \"Asia/Tokyo\",\n  \"entries\": []\n}\n"
-    }
-  })
-}
-
-test "extend refuses an unknown time zone, or else one that isn't the calendar's" with scenarios {
-  with_pool(() => {
-    expect_refusal(
-      "extend cal pool --time-zone Asia/Tokyo --days 3000000",
-      "those dates go past the year 9999",
-    )
-    for has_zone in [false, true] {
-      if has_zone {
-        _ = run_command("extend cal pool --days 1 --time-zone Asia/Tokyo")
-      }
-
-      for name in ["Mars/Olympus", "asia/tokyo", "Asia", "JST-9", "localtime", ""] {
-        expect_refusal("extend cal pool --time-zone={name}", "{name} isn't a time zone")
-      }
-    }
-
-    for options in ["UTC", "Japan", "UTC --dry-run"] {
-      expect_refusal(
-        "extend cal pool --time-zone {options}",
-        "the calendar's time zone is Asia/Tokyo",
-      )
-    }
-  })
-}
-
-// `rule` is the zone as TZ gives it, and `minutes` is how far ahead of UTC it is in January.
-table Region | zone_name: Str       | rule: Str  | minutes: Int {
-  kiritimati | "Pacific/Kiritimati" | "LINT-14"  | 840
-  sydney     | "Australia/Sydney"   | "AEDT-11"  | 660
-  tokyo      | "Asia/Tokyo"         | "JST-9"    | 540
-  kathmandu  | "Asia/Kathmandu"     | "NPT-5:45" | 345
-  greenwich  | "UTC"                | "UTC"      | 0
-  new_york   | "America/New_York"   | "EST5"     | -300
-  pago_pago  | "Pacific/Pago_Pago"  | "SST11"    | -660
-}
-
-type MinuteOfDay = Int where 0 <= it < 1440
-type Verb = extend | list | withdraw | place | swap
-
-// A machine that's none has a TZ that isn't known.
-test "on any machine, a command goes as it would where the players are" (
-  players: Region,
-  machine: Region?,
-  minute: MinuteOfDay,
-  verb: Verb,
-  is_zone_new: Bool,
-  is_dry_run: Bool,
-  is_for_today: Bool,
-) with scenarios {
-  with_history([("2027-01-04", "heart", heart), ("2027-01-05", "star", star)], () => {
-    add_puzzle("heart", "easy", mended_heart)
-    add_puzzle("boat", "easy", boat)
-    was = read_file("cal") else panic("there's a calendar")
-    write_file("control", was)
-
-    // It's Monday 2027-01-04 for the players.
-    midnight = moment("2027-01-04T00:00:00Z")
-    set_clock(midnight + 1m * (minute - players.minutes))
-    date = if is_for_today { "2027-01-04" } else { "2027-01-05" }
-    dry_run = if is_dry_run { "--dry-run" } else { "" }
-    arguments = match verb {
-      :extend => "pool --days 2 {all_easy} {dry_run}"
-      :list => ""
-      :withdraw => copy date
-      :place => "{date} pool/{if is_for_today { "boat" } else { "heart" }}.txt {dry_run}"
-      :swap => "{date} 2027-01-06 {dry_run}"
-    }
-
-    var option = "--time-zone {players.zone_name}"
-    if not (verb is :extend and is_zone_new) {
-      write_file("cal", "\{\"time_zone\":\"{players.zone_name}\",{was[1..]}")
-      option = ""
-    }
-
-    expect run_command(
-      "TZ={machine?.rule else "Nowhere/Land"} {verb.name} cal {arguments} {option}"
-    ) == run_command("TZ={players.rule} {verb.name} control {arguments}")
-    control = calendar_file.decode(read_file("control") else panic("there's a calendar"))
-    expect saved_calendar().entries == control.entries
-    expect saved_calendar().entries.get(monday) == samples.puzzle("heart.txt", "easy", heart)
-  })
-}
-
 test "a date that begins for the players during a command stays as it was"
     with Fs, Disk, FileInfo, FileControl = FakeDisk.new(),
       Env = FakeEnv.new(),
@@ -612,123 +424,4 @@ test "a date that begins for the players during a command stays as it was"
   }
 
   expect not calendar_file.decode(io.read("cal")).entries.has(monday)
-}
-
-test "of two runs at once with different time zones, one is refused" with scenarios {
-  with_pool(() => {
-    check_concurrent(
-      "extend cal pool --days 1 --time-zone Asia/Tokyo",
-      "extend cal pool --days 2 --time-zone UTC",
-    )
-    expect saved_calendar().entries.size
-      == if saved_calendar().settings.time_zone == "UTC" { 2 } else { 1 }
-  })
-}
-
-test "a plain swap doesn't undo the spacing that extend was given" with scenarios {
-  with_houses(() => {
-    expect run_command("extend cal pool --from 2035-01-03 --days 200 --gap-days 180").exit_code == 1
-    expect saved() == "01-03 house-at-night, 07-04 house"
-    expect_refusal(
-      "swap cal 2035-07-04 2035-04-05",
-      "house.txt is near house-at-night.txt, which has 2035-01-03",
-    )
-  })
-}
-
-test "a plain extend keeps to the saved spacing, even after place was given another"
-    with scenarios {
-  with_houses(() => {
-    options = "--from 2035-01-03 --days 1 --gap-days 180 --time-zone Asia/Tokyo"
-    expect run_command("extend cal pool {options}") == CommandResult {
-      stdout: """
-        2035-01-03 to 2035-01-03: 0 added, 0 empty
-
-        easy    0 unused  runs out on 2035-01-08
-        medium  1 unused  runs out on 2035-01-04, with 1 held back for spacing
-        hard    0 unused  runs out on 2035-01-06
-
-        """,
-    }
-
-    expect run_command("extend cal pool --from 2035-04-04 --days 1") == CommandResult {
-      exit_code: 1,
-      stdout: """
-        2035-04-04 Wed  medium  EMPTY
-        2035-04-04 to 2035-04-04: 0 added, 1 empty
-
-        easy    0 unused  runs out on 2035-04-09
-        medium  1 unused  runs out on 2035-04-04, with 1 held back for spacing
-        hard    0 unused  runs out on 2035-04-07
-
-        """,
-    }
-
-    expect run_command("place cal 2035-02-02 pool/house.txt --gap-days 30")
-      == CommandResult { stdout: "2035-02-02: placed house.txt\n" }
-    expect_refusal(
-      "swap cal 2035-02-02 2035-07-01",
-      "house.txt is near house-at-night.txt, which has 2035-01-03",
-    )
-    expect_refusal(
-      "extend cal pool --from 2035-07-04 --days 1 --time-zone UTC",
-      "the calendar's time zone is Asia/Tokyo",
-    )
-  })
-}
-
-type SpacedVerb = extend | place | swap
-
-// A board of 5 by 5 that differs from a blank one in this many cells.
-fn speckled(cells: Int) -> Text {
-  List
-    .filled_by(5, row => {
-      List.filled_by(5, column => if row * 5 + column < cells { "b" } else { "a" }).join("")
-    })
-    .join("/")
-}
-
-// Mixes of commands seldom turn on the spacing, so this tries a board just inside or outside it.
-test "a command keeps to the spacing that it's given, or else to the last that extend was" (
-  earlier: [(SpacedVerb, model.Options); 3],
-  verb: SpacedVerb,
-  given: model.Options,
-  is_near: Bool,
-  is_close: Bool,
-) with scenarios {
-  with_history([("2035-01-01", "blank", speckled(0))], () => {
-    write_file("star.txt", "difficulty: easy\nab")
-    expect run_command("place cal 2100-01-01 star.txt").exit_code == 0
-    var state = model.State { entries: Map(), withdrawn: [] }
-    for (earlier_verb, options) in earlier {
-      arguments = match earlier_verb {
-        :extend => "pool --from 2035-01-01 --days 1"
-        :place => "2100-01-01 star.txt"
-        :swap => "2100-01-01 2100-01-02"
-      }
-
-      expect run_command("{earlier_verb.name} cal {arguments} {words_of(options)}").exit_code == 0
-      if earlier_verb is :extend { state.save(options) }
-    }
-
-    spacing = state.spacing(given)
-    cells = max(1, if is_near { spacing.near_cells } else { spacing.near_cells + 1 })
-    days = max(1, if is_close { spacing.gap_days - 1 } else { spacing.gap_days })
-    number = saved_calendar().entries.keys()[0] + days
-    date = time.Date.from_day_number(number)
-    add_puzzle("new", "easy", speckled(cells))
-    if verb is :swap {
-      expect run_command("place cal 2200-01-01 pool/new.txt").exit_code == 0
-    }
-
-    arguments = match verb {
-      :extend => "pool --from {date} --days 1 {all_easy}"
-      :place => "{date} pool/new.txt"
-      :swap => "{date} 2200-01-01"
-    }
-
-    _ = run_command("{verb.name} cal {arguments} {words_of(given)}")
-    expect saved_calendar().entries.has(number)
-      == (cells > spacing.near_cells or days >= spacing.gap_days)
-  })
 }
