@@ -1,35 +1,36 @@
-// These tests run the real main on a simulated machine.
+// No time passes while a scene computes, so these tests of midnight set the clock's readings by
+// hand.
 import clock { FakeClock }
 import system { FakeDisk, FakeEnv }
-import ./samples { monday }
+import ./samples { monday, puzzle }
 import ./scenes/setup { calendar_json, heart, moment, star }
 
-// No time passes while a scenario computes, so this sets the clock's readings by hand.
-test "a date that ships while a run is planning stays empty"
-    with Fs, Disk, FileInfo, FileControl = FakeDisk.new(),
-      Env = FakeEnv.new(),
-      Clock = FakeClock.new() {
-  midnight = moment("2027-01-04T00:00:00Z")
+with Fs, Disk, FileInfo, FileControl = FakeDisk.new(), Env = FakeEnv.new(), Clock = FakeClock.new()
+
+// Saves the calendar. The clock's first reading is then a second before Monday begins, at this
+// offset from UTC, and the rest are just as it begins.
+fn set_up_midnight(contents: Str, offset: Str = "Z") {
+  io.save("cal", contents)
+  midnight = moment("2027-01-04T00:00:00{offset}")
   Clock.ms = midnight.ms()
   Clock.now.answer_next(midnight - 1s)
+}
 
-  io.save("cal", calendar_file.encode(Calendar.new()))
-  ant = samples.puzzle("ant.txt", "easy", "ab")
-  outcome = update_calendar("cal", [ant], Request { days: 1, from: none })
+fn place_on(date: Day, name: Str, picture: Str) -> Amendment {
+  :place(date, puzzle(name, "easy", picture), GivenSpacing {})
+}
+
+test "a date that ships while a run is planning stays empty" {
+  set_up_midnight(calendar_json([]))
+  outcome =
+    update_calendar("cal", [puzzle("ant.txt", "easy", "ab")], Request { days: 1, from: none })
   expect calendar_file.decode(io.read("cal")).entries.keys() == [monday + 1]
   expect outcome.span.first == monday + 1
 }
 
-test "a date that ships while it's being amended keeps its puzzle"
-    with Fs, Disk, FileInfo, FileControl = FakeDisk.new(),
-      Env = FakeEnv.new(),
-      Clock = FakeClock.new() {
+test "a date that ships while it's being amended keeps its puzzle" {
   was = calendar_json([("2027-01-04", "heart", heart)])
-  io.save("cal", was)
-
-  midnight = moment("2027-01-04T00:00:00Z")
-  Clock.ms = midnight.ms()
-  Clock.now.answer_next(midnight - 1s)
+  set_up_midnight(was)
   amendment = each(
     Amendment.withdraw(monday),
     place_on(monday, "star.txt", star),
@@ -39,36 +40,19 @@ test "a date that ships while it's being amended keeps its puzzle"
   expect io.read_text("cal") == was
 }
 
-fn place_on(date: Day, name: Str, picture: Str) -> Amendment {
-  :place(date, samples.puzzle(name, "easy", picture), GivenSpacing {})
-}
-
-test "a puzzle that ships while it's being moved isn't published twice"
-    with Fs, Disk, FileInfo, FileControl = FakeDisk.new(),
-      Env = FakeEnv.new(),
-      Clock = FakeClock.new() {
+test "a puzzle that ships while it's being moved isn't published twice" {
   was = calendar_json([("2027-01-04", "heart", heart)])
-  io.save("cal", was)
-
-  midnight = moment("2027-01-04T00:00:00Z")
-  Clock.ms = midnight.ms()
-  Clock.now.answer_next(midnight - 1s)
+  set_up_midnight(was)
   expect amend_calendar("cal", place_on(monday + 7, "heart.txt", heart)) fails Refusal.published(_)
   expect io.read_text("cal") == was
 }
 
-test "a date that begins for the players during a command stays as it was"
-    with Fs, Disk, FileInfo, FileControl = FakeDisk.new(),
-      Env = FakeEnv.new(),
-      Clock = FakeClock.new() {
-  io.save("cal", `{"time_zone":"Asia/Tokyo","entries":[]}`)
-  midnight = moment("2027-01-04T00:00:00+09:00")
-  Clock.ms = midnight.ms()
-  Clock.now.answer_next(midnight - 1s)
+test "a date that begins for the players during a command stays as it was" {
+  set_up_midnight(`{"time_zone":"Asia/Tokyo","entries":[]}`, "+09:00")
   if each(true, false) {
     expect amend_calendar("cal", place_on(monday, "star.txt", star)) fails Refusal.shipped(monday)
   } else {
-    _ = update_calendar("cal", [samples.puzzle("ant.txt", "easy", "ab")], Request { from: none })
+    _ = update_calendar("cal", [puzzle("ant.txt", "easy", "ab")], Request { from: none })
   }
 
   expect not calendar_file.decode(io.read("cal")).entries.has(monday)
