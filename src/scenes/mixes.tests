@@ -1,4 +1,4 @@
-// Generated runs of commands over several days, compared with the slow model.
+// Several commands in a row. Most are generated, and compared with the slow model.
 import time
 import server/scenarios { CommandResult, day, move_clock, run_command }
 import ../calendar { Calendar, Day }
@@ -7,8 +7,57 @@ import ../puzzle { Puzzle }
 import ../samples { Case, FileNumber, Sketch, monday }
 import ../settings { Settings }
 import ./setup {
-  expect_refusal, options_of, pattern_of, saved_calendar, spacing_of, with_case, words_of,
-  write_pool,
+  add_puzzle, boat, dry_run_line, expect_refusal, house, night_house, options_of, pattern_of,
+  saved_calendar, spacing_of, tall_heart, with_case, with_tool, words_of, write_pool, write_puzzle,
+}
+
+test "an editor starts a calendar, fills it and tries some changes" with scenarios {
+  with_tool(() => {
+    add_puzzle("boat", "easy", boat)
+    add_puzzle("heart", "easy", tall_heart)
+    add_puzzle("house", "medium", house)
+    add_puzzle("house-at-night", "medium", night_house)
+    add_puzzle("love", "easy", "##g##/#ggg#/ggggg/ggggg/#g#g#")
+    add_puzzle("spiral", "hard", "BBBBB/....B/RRR.B/R...B/RRRRB")
+    write_puzzle("extra/yacht.txt", "hard", ".W.../WW.../WWGGG/WW.G./.W...")
+    expect run_command("init cal") == CommandResult {}
+
+    pattern = "--pattern EASY,medium,medium,easy,easy,easy,easy"
+    expect run_command("extend cal pool --from 2035-01-01 --days 3 {pattern} --near-cells 0")
+      == CommandResult {
+        stdout: """
+          2035-01-01 Mon  easy    boat.txt
+          2035-01-02 Tue  medium  house-at-night.txt
+          2035-01-03 Wed  medium  house.txt
+          2035-01-01 to 2035-01-03: 3 added, 0 empty
+
+          love.txt repeats heart.txt, so only one of them will be used
+          spiral.txt has the difficulty hard, which isn't in the pattern
+
+          easy    1 unused  runs out on 2035-01-05
+          medium  0 unused  runs out on 2035-01-09
+
+          """,
+      }
+
+    expect_refusal("init cal", "cal: it already exists")
+    expect run_command("swap cal 2035-01-03 2035-01-04")
+      == CommandResult { stdout: "2035-01-04: moved house.txt from 2035-01-03\n" }
+    expect run_command("place cal 2035-01-04 pool/boat.txt --dry-run") == CommandResult {
+      stdout: """
+        2035-01-01: removed boat.txt
+        2035-01-04: removed house.txt
+        2035-01-04: placed boat.txt
+
+        """,
+      stderr: dry_run_line,
+    }
+
+    expect_refusal(
+      "place cal 2035-12-25 extra/yacht.txt",
+      "yacht.txt repeats boat.txt, which has 2035-01-01",
+    )
+  })
 }
 
 type Few = Int where 1 <= it <= 6

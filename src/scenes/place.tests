@@ -141,6 +141,13 @@ test "place refuses a shipped name, else a repeat, else a near board, and names 
   })
 }
 
+test "place refuses another board under the name of one that has shipped" with scenarios {
+  with_history([("2020-01-06", "heart", heart)], () => {
+    write_puzzle("heart.txt", "medium", tree)
+    expect_refusal("place cal 2035-02-14 heart.txt", "heart.txt was published on 2020-01-06")
+  })
+}
+
 test "place has the spacing options of extend, with the same defaults" with scenarios {
   with_history([("2035-04-01", "blank", "aaaa/aaaa/aaaa")], () => {
     add_puzzle("three", "easy", "bbba/aaaa/aaaa")

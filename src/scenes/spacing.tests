@@ -5,7 +5,7 @@ import ../model
 import ../settings { Settings }
 import ./setup {
   add_puzzle, all_easy, expect_refusal, place_tree, saved, saved_calendar, with_christmas,
-  with_history, with_houses, with_pool, words_of,
+  with_history, with_houses, with_pool, with_tool, words_of,
 }
 
 // 04-04 is the Sunday that's 90 days after 01-04. The day before it is hard too, so a gap that's a
@@ -26,6 +26,13 @@ test "the spacing options take the whole range that the README gives, and no mor
     for (value, exit_code) in [(least - 1, 2), (least, 0), (most, 0), (most + 1, 2)] {
       expect run_command("extend cal pool --days 1 {option}={value}").exit_code == exit_code
     }
+  })
+}
+
+test "a saved spacing that's out of range makes the calendar damaged" with scenarios {
+  with_tool(() => {
+    write_file("cal", `{"gap_days": 0, "entries": []}`)
+    expect_refusal("list cal", "cal: this isn't a valid calendar: \"gap_days\": must be 1 to 3660")
   })
 }
 
