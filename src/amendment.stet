@@ -3,14 +3,14 @@ import time
 import ./calendar { Calendar, Day, Entries, Entry, Spacing, clashes, has_name, is_blocked }
 import ./likeness { is_near }
 import ./puzzle { Puzzle }
-import ./settings { GivenSpacing }
+import ./settings { SpacingOptions }
 import ./standard_form { is_repeat, same_form_means_repeat, standard_form }
 
 // A swap's days may come in either order.
 pub type Amendment =
   | withdraw(day: Day)
-  | place(day: Day, puzzle: Puzzle, given: GivenSpacing)
-  | swap(one: Day, another: Day, given: GivenSpacing)
+  | place(day: Day, puzzle: Puzzle, given: SpacingOptions)
+  | swap(one: Day, another: Day, given: SpacingOptions)
 
 // The earliest day that it names.
 pub fn Amendment.day(self) -> Day {
@@ -42,13 +42,13 @@ pub spec fn Amendment.is_allowed(self, calendar: Calendar, today: Day) -> Bool {
             puzzle.board,
             other_day,
             other.board,
-            calendar.settings.spacing(given),
+            calendar.settings.spacing_for(given),
           ))
     }
     :swap(one, another, given) => one != another
       and (entries.has(one) or entries.has(another))
-      and keeps_gap(entries, one, another, calendar.settings.spacing(given))
-      and keeps_gap(entries, another, one, calendar.settings.spacing(given))
+      and keeps_gap(entries, one, another, calendar.settings.spacing_for(given))
+      and keeps_gap(entries, another, one, calendar.settings.spacing_for(given))
   }
 }
 
@@ -148,7 +148,7 @@ fn place(
   take before: Calendar,
   day: Day,
   puzzle: Puzzle,
-  given: GivenSpacing,
+  given: SpacingOptions,
   today: Day,
 ) -> Amended {
   spec amendment = Amendment.place(day, puzzle, given)
@@ -179,7 +179,7 @@ fn place(
     entries.get(other_day) == other and not amendment.removes(other_day, other, today)
   }
 
-  spacing = before.settings.spacing(given)
+  spacing = before.settings.spacing_for(given)
   if obstacle(after, day, puzzle, spacing) is some(refusal) { fail refusal }
   after.reinstate(puzzle.board)
   after.add(day, puzzle)
@@ -218,7 +218,7 @@ fn obstacle(rest: Calendar, day: Day, puzzle: Puzzle, spacing: Spacing) -> Refus
 }
 
 // The entries that move stay as far apart as they were, so each is judged only against the rest.
-fn exchange(take before: Calendar, earlier: Day, later: Day, given: GivenSpacing) -> Amended {
+fn exchange(take before: Calendar, earlier: Day, later: Day, given: SpacingOptions) -> Amended {
   spec amendment = Amendment.swap(earlier, later, given)
 
   // Any day before both of them will do for today.
@@ -246,7 +246,7 @@ fn exchange(take before: Calendar, earlier: Day, later: Day, given: GivenSpacing
     entries.get(day) == other and day != earlier and day != later
   }
 
-  spacing = before.settings.spacing(given)
+  spacing = before.settings.spacing_for(given)
   refuse_if_near(after, earlier, entries.get(later), spacing)
   refuse_if_near(after, later, entries.get(earlier), spacing)
   if entries.get(later) is some(puzzle) { after.add(earlier, puzzle) }

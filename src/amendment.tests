@@ -6,7 +6,7 @@ import ./samples { Case, monday }
 // day.
 test "each swap does what the slow model does, and brings no near boards together" (case: Case) {
   (was, today) = (case.calendar(), monday - 1)
-  given = GivenSpacing { near_cells: case.near_cells, gap_days: case.gap_days }
+  given = SpacingOptions { near_cells: case.near_cells, gap_days: case.gap_days }
   for one in was.entries.keys() {
     for another in today..=monday + 16 {
       var state = model.State { entries: was.entries, withdrawn: was.withdrawn }

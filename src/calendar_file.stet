@@ -5,7 +5,7 @@ import ./board { Board }
 import ./calendar { Calendar, Day, Entries, Entry, GapDays }
 import ./likeness { FewCells }
 import ./puzzle { Difficulty, Puzzle }
-import ./settings { Settings, ZoneName }
+import ./settings { Settings, SpacingOptions, ZoneName }
 
 data SavedEntry { date: time.Date, difficulty: Difficulty, puzzle: Text, rows: List<Text> }
 
@@ -26,8 +26,7 @@ SavedCalendar is Json { is_saved = true }
 fn SavedCalendar.settings(self) -> Settings {
   Settings {
     time_zone: @time_zone else none,
-    near_cells: @near_cells else none,
-    gap_days: @gap_days else none,
+    spacing: SpacingOptions { near_cells: @near_cells else none, gap_days: @gap_days else none },
   }
 }
 
@@ -136,8 +135,8 @@ pub fn encode(calendar: Calendar) -> List<u8> {
   withdrawn = calendar.withdrawn.map(entry => SavedEntry.of(entry.day, entry.puzzle))
   saved = SavedCalendar {
     time_zone: calendar.settings.time_zone.map(name => some(name)),
-    near_cells: calendar.settings.near_cells.map(cells => some(cells)),
-    gap_days: calendar.settings.gap_days.map(days => some(days)),
+    near_cells: calendar.settings.spacing.near_cells.map(cells => some(cells)),
+    gap_days: calendar.settings.spacing.gap_days.map(days => some(days)),
     entries,
     withdrawn: if withdrawn.is_empty() { none } else { withdrawn },
   }

@@ -66,9 +66,12 @@ test "a calendar that's cut short is refused" {
 test "each setting is beside the entries, and is left out until it's given" {
   (fields, settings) = each(
     (`"time_zone":"Asia/Tokyo"`, Settings { time_zone: "Asia/Tokyo" }),
-    (`"near_cells":0`, Settings { near_cells: 0 }),
-    (`"gap_days":1`, Settings { gap_days: 1 }),
-    (`"near_cells":10,"gap_days":3660`, Settings { near_cells: 10, gap_days: 3660 }),
+    (`"near_cells":0`, Settings { spacing: SpacingOptions { near_cells: 0 } }),
+    (`"gap_days":1`, Settings { spacing: SpacingOptions { gap_days: 1 } }),
+    (
+      `"near_cells":10,"gap_days":3660`,
+      Settings { spacing: SpacingOptions { near_cells: 10, gap_days: 3660 } },
+    ),
   )
   contents = "\{{fields},\"entries\":[]}"
   expect decode(contents).settings == settings

@@ -14,9 +14,9 @@ import ./pool { Rejected, read_pool, read_puzzle }
 import ./promises { is_as_requested, is_on_schedule, keeps_begun_dates }
 import ./puzzle { BadPuzzle, Puzzle }
 import ./report { Outcome }
-import ./request { BadRequest, Placement, Request }
+import ./request { BadRequest, EditOptions, Request }
 import ./screening { Changed, screen }
-import ./settings { GivenSpacing, Settings }
+import ./settings { SpacingOptions, Settings }
 
 // Extends a daily puzzle calendar from a pool of candidates.
 type Command =
@@ -26,9 +26,9 @@ type Command =
   // take a puzzle off its date, and keep it from others
   | withdraw(calendar: cli.File, date: time.Date)
   // put a file's puzzle on a date
-  | place(calendar: cli.File, date: time.Date, file: cli.File, Placement)
+  | place(calendar: cli.File, date: time.Date, file: cli.File, EditOptions)
   // exchange the puzzles of two dates
-  | swap(calendar: cli.File, date1: time.Date, date2: time.Date, Placement)
+  | swap(calendar: cli.File, date1: time.Date, date2: time.Date, EditOptions)
 
 Command is cli.Cli
 
@@ -63,14 +63,14 @@ claim before amend_calendar(_, amendment) {
       :withdraw(day) => command is :withdraw(_, date) and day == date.day_number()
       :place(day, puzzle, given) => command is :place(_, date, _, options)
         and day == date.day_number()
-        and given == GivenSpacing { near_cells: options.near_cells, gap_days: options.gap_days }
+        and given == SpacingOptions { near_cells: options.near_cells, gap_days: options.gap_days }
         and not options.dry_run
         and last read_puzzle returned found
         and puzzle == found
       :swap(one, another, given) => command is :swap(_, date1, date2, options)
         and one == date1.day_number()
         and another == date2.day_number()
-        and given == GivenSpacing { near_cells: options.near_cells, gap_days: options.gap_days }
+        and given == SpacingOptions { near_cells: options.near_cells, gap_days: options.gap_days }
         and not options.dry_run
     }
   }
@@ -129,7 +129,7 @@ fn plan(
       and is_on_schedule(result, puzzles, request, today)
   }
 
-  rules = request.rules(before.settings)
+  rules = request.rules(settings)
   span = request.span(today)
   pool = screen(puzzles, before, today)
   var after = planner.extended(before, pool.candidates, rules, span.first, span.last)
@@ -372,7 +372,7 @@ fn withdraw(path: Path, day: Day) -> u8 {
   print_changes(report.changes(:withdraw(day), amended))
 }
 
-fn place(path: Path, day: Day, file: Path, options: Placement) -> u8 {
+fn place(path: Path, day: Day, file: Path, options: EditOptions) -> u8 {
   claim never uses files except [files.read, amend_calendar]
   claim if options.dry_run { amend_calendar never called }
 
@@ -389,7 +389,7 @@ fn place(path: Path, day: Day, file: Path, options: Placement) -> u8 {
   amend_and_report(path, :place(day, puzzle, options.spacing()), options.dry_run, found)
 }
 
-fn swap_days(path: Path, one: Day, another: Day, options: Placement) -> u8 {
+fn swap_days(path: Path, one: Day, another: Day, options: EditOptions) -> u8 {
   claim never uses files except [files.read, amend_calendar]
   claim if options.dry_run { amend_calendar never called }
 

@@ -17,13 +17,13 @@ fn set_up_midnight(contents: Str, offset: Str = "Z") {
 }
 
 fn place_on(date: Day, name: Str, picture: Str) -> Amendment {
-  :place(date, puzzle(name, "easy", picture), GivenSpacing {})
+  :place(date, puzzle(name, "easy", picture), SpacingOptions {})
 }
 
 test "a date that ships while a run is planning stays empty" {
   set_up_midnight(calendar_json([]))
   outcome =
-    update_calendar("cal", [puzzle("ant.txt", "easy", "ab")], Request { days: 1, from: none })
+    update_calendar("cal", [puzzle("ant.txt", "easy", "ab")], Request { ..request.plain, days: 1 })
   expect calendar_file.decode(io.read("cal")).entries.keys() == [monday + 1]
   expect outcome.span.first == monday + 1
 }
@@ -34,7 +34,7 @@ test "a date that ships while it's being amended keeps its puzzle" {
   amendment = each(
     Amendment.withdraw(monday),
     place_on(monday, "star.txt", star),
-    Amendment.swap(monday + 1, monday, GivenSpacing {}),
+    Amendment.swap(monday + 1, monday, SpacingOptions {}),
   )
   expect amend_calendar("cal", amendment) fails Refusal.shipped(monday)
   expect io.read_text("cal") == was
@@ -52,7 +52,7 @@ test "a date that begins for the players during a command stays as it was" {
   if each(true, false) {
     expect amend_calendar("cal", place_on(monday, "star.txt", star)) fails Refusal.shipped(monday)
   } else {
-    _ = update_calendar("cal", [puzzle("ant.txt", "easy", "ab")], Request { from: none })
+    _ = update_calendar("cal", [puzzle("ant.txt", "easy", "ab")], request.plain)
   }
 
   expect not calendar_file.decode(io.read("cal")).entries.has(monday)

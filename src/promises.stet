@@ -12,7 +12,7 @@ import ./report { Outcome }
 import ./request { Request }
 import ./schedule { forecast_is_on_schedule, scheduled }
 import ./screening { is_changed }
-import ./settings { GivenSpacing }
+import ./settings { SpacingOptions }
 import ./standard_form { is_repeat, same_form_means_repeat }
 
 // At that moment, the day has begun in the calendar's time zone.
@@ -42,10 +42,11 @@ pub spec fn is_as_requested(
   today: Day,
 ) -> Bool {
   (was, now) = (before.entries, after.entries)
+  spacing = before.settings.spacing_for(request.spacing)
   keeps_entries(was, now)
     and request.leaves(before.settings, after.settings)
     and after.withdrawn == before.withdrawn
-    and adds_no_clash(was, now, request.spacing(before.settings))
+    and adds_no_clash(was, now, spacing)
     and (every day, puzzle in now {
       was.has(day)
         or (day > today
@@ -61,7 +62,7 @@ pub spec fn is_as_requested(
           puzzle.difficulty != request.difficulty_on(day)
             or has_name(was, puzzle.name)
             or is_withdrawn(puzzle.board, before.withdrawn)
-            or is_blocked(now, day, puzzle.board, request.spacing(before.settings))
+            or is_blocked(now, day, puzzle.board, spacing)
         }
       }
     }
@@ -77,7 +78,7 @@ pub spec fn is_on_schedule(
 ) -> Bool {
   Outcome { pool, before, after, span, rules } = outcome
   pool.is_right(puzzles, before)
-    and rules.spacing == request.spacing(before.settings)
+    and rules.spacing == before.settings.spacing_for(request.spacing)
     and span.first <= span.last
     and (every day: Day {
       rules.difficulty_on(day) == request.difficulty_on(day)
@@ -98,13 +99,14 @@ pub proof fn players_are_not_harmed(
 ) {
   spec was = before.entries
   spec now = after.entries
+  spec used = before.settings.spacing_for(request.spacing)
 
   require is_as_requested(before, after, puzzles, request, today)
 
   claim every day: Day { day > today or now.get(day) == was.get(day) }
   claim if has_no_repeats(was) { has_no_repeats(now) }
-  claim if request.spacing(before.settings).near_cells >= spacing.near_cells
-      and request.spacing(before.settings).gap_days >= spacing.gap_days
+  claim if used.near_cells >= spacing.near_cells
+      and used.gap_days >= spacing.gap_days
       and keeps_near_boards_apart(was, spacing) {
     keeps_near_boards_apart(now, spacing)
   }
@@ -159,12 +161,12 @@ pub proof fn amendments_harm_no_player(
   claim if keeps_near_boards_apart(was, spacing) {
     keeps_near_boards_apart(now, spacing)
       or (amendment is :place(_, _, given) | :swap(_, _, given)
-        and (saved.spacing(given).near_cells < spacing.near_cells
-          or saved.spacing(given).gap_days < spacing.gap_days))
+        and (saved.spacing_for(given).near_cells < spacing.near_cells
+          or saved.spacing_for(given).gap_days < spacing.gap_days))
   }
 
   if amendment is :place(day, puzzle, options) {
-    given = saved.spacing(options)
+    given = saved.spacing_for(options)
     prove every other_day, other in was {
       clashes(day, puzzle.board, other_day, other.board, given)
         == clashes(other_day, other.board, day, puzzle.board, given)
@@ -194,15 +196,15 @@ pub proof fn amendments_harm_no_player(
   }
 
   if amendment is :swap(one, another, options) {
-    swap_harms_no_player(was, now, one, another, saved.spacing(options), spacing)
+    swap_harms_no_player(was, now, one, another, saved.spacing_for(options), spacing)
   }
 }
 
 // The spacing that the calendar's owner expects of it.
 spec fn own_spacing(calendar: Calendar) -> Spacing {
   Spacing {
-    near_cells: calendar.settings.near_cells else 3,
-    gap_days: calendar.settings.gap_days else 90,
+    near_cells: calendar.settings.spacing.near_cells else 3,
+    gap_days: calendar.settings.spacing.gap_days else 90,
   }
 }
 
@@ -215,7 +217,7 @@ pub proof fn plain_run_keeps_spacing(
   today: Day,
 ) {
   require is_as_requested(before, after, puzzles, request, today)
-  require request.near_cells is none, request.gap_days is none
+  require request.spacing == SpacingOptions {}
 
   claim own_spacing(after) == own_spacing(before)
   claim adds_no_clash(before.entries, after.entries, own_spacing(before))
@@ -229,7 +231,7 @@ pub proof fn plain_amendment_keeps_spacing(amended: Amended, amendment: Amendmen
 
   claim amended.after.settings == amended.before.settings
   claim if amendment is :place(_, _, given) | :swap(_, _, given)
-      and given == GivenSpacing {}
+      and given == SpacingOptions {}
       and keeps_near_boards_apart(amended.before.entries, spacing) {
     keeps_near_boards_apart(amended.after.entries, spacing)
   }
@@ -289,7 +291,7 @@ pub proof fn swap_keeps_every_puzzle(
   amended: Amended,
   one: Day,
   another: Day,
-  given: GivenSpacing,
+  given: SpacingOptions,
   today: Day,
   puzzle: Puzzle,
 ) {

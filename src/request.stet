@@ -1,11 +1,11 @@
 // What a run is asked to do, and which dates that lets it fill.
 import cli
 import time
-import ./calendar { Day, GapDays, Spacing }
+import ./calendar { Day, GapDays }
 import ./likeness { FewCells }
 import ./planner { Rules }
 import ./puzzle { Difficulty, letters_limit }
-import ./settings { GivenSpacing, Settings, ZoneName }
+import ./settings { SpacingOptions, Settings, ZoneName }
 
 pub type DayCount = Int where it >= 1
 
@@ -13,29 +13,28 @@ pub data Request {
   days: DayCount = 28,  // how many dates to cover
   from: time.Date?,  // the first of them, if that's later than tomorrow
   pattern: Text = "easy,easy,medium,medium,medium,hard,hard",  // the difficulties, from Monday
-  // from now on, keep boards within this many cells apart; 3 until it's given
-  near_cells: FewCells? = none,
-  gap_days: GapDays? = none,  // by at least this many days; 90 until it's given
-  time_zone: Text? = none,    // the players' zone, such as Asia/Tokyo, which is saved for good
-  dry_run: Bool = false,      // print the report, but don't change the calendar
+  spacing: SpacingOptions,
+  time_zone: Text? = none,  // the players' zone, such as Asia/Tokyo, which is saved for good
+  dry_run: Bool = false,    // print the report, but don't change the calendar
 }
 
 pub Request is cli.Cli {
   from as "--from DATE", pattern as "--pattern LIST", time_zone as "--time-zone NAME"
 }
 
-// The options of `place` and `swap`.
-pub data Placement {
+// The options of `place` and `swap`. These can't hold a SpacingOptions as a Request does, since
+// their help words the spacing differently.
+pub data EditOptions {
   // this once, keep boards within this many cells apart; else the calendar's, or 3
   near_cells: FewCells? = none,
   gap_days: GapDays? = none,  // by at least this many days; else the calendar's, or 90
   dry_run: Bool = false,      // print what would happen, but don't change the calendar
 }
 
-pub Placement is cli.Cli
+pub EditOptions is cli.Cli
 
-pub fn Placement.spacing(self) -> GivenSpacing {
-  GivenSpacing { near_cells: @near_cells, gap_days: @gap_days }
+pub fn EditOptions.spacing(self) -> SpacingOptions {
+  SpacingOptions { near_cells: @near_cells, gap_days: @gap_days }
 }
 
 pub type BadRequest =
@@ -58,8 +57,8 @@ pub fn BadRequest.message(self) -> Text {
 // A run keeps the settings that it finds, and saves those that it's given.
 pub spec fn Request.leaves(self, was: Settings, now: Settings) -> Bool {
   (was.time_zone is none or now.time_zone == was.time_zone)
-    and now.near_cells == (@near_cells else was.near_cells)
-    and now.gap_days == (@gap_days else was.gap_days)
+    and now.spacing.near_cells == (@spacing.near_cells else was.spacing.near_cells)
+    and now.spacing.gap_days == (@spacing.gap_days else was.spacing.gap_days)
     and if @time_zone is some(given) {
       now.time_zone == given
     } else {
@@ -79,11 +78,7 @@ pub fn Request.settings(self, saved: Settings) -> Settings {
     time_zone = name
   }
 
-  Settings {
-    time_zone,
-    near_cells: @near_cells else saved.near_cells,
-    gap_days: @gap_days else saved.gap_days,
-  }
+  Settings { time_zone, spacing: @spacing.over(saved.spacing) }
 }
 
 // The word of --pattern that's for this day. Day 0 was a Thursday.
@@ -92,13 +87,10 @@ pub spec fn Request.difficulty_on(self, day: Int) -> [u8] {
   word.trim().lower_ascii()
 }
 
-pub spec fn Request.spacing(self, saved: Settings) -> Spacing {
-  saved.spacing(GivenSpacing { near_cells: @near_cells, gap_days: @gap_days })
-}
-
-pub fn Request.rules(self, saved: Settings) -> Rules {
+// `settings` are those that this run goes by, so they already have its spacing options.
+pub fn Request.rules(self, settings: Settings) -> Rules {
   claim if succeeds {
-    result.spacing == @spacing(saved)
+    result.spacing == settings.spacing.or_defaults()
       and every day: Day { result.difficulty_on(day) == @difficulty_on(day) }
   }
 
@@ -107,7 +99,7 @@ pub fn Request.rules(self, saved: Settings) -> Rules {
 
   Rules {
     pattern: words.map(word => Difficulty.of(word) else fail BadRequest.bad_letters),
-    spacing: saved.spacing(GivenSpacing { near_cells: @near_cells, gap_days: @gap_days }),
+    spacing: settings.spacing.or_defaults(),
   }
 }
 

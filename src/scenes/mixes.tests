@@ -5,7 +5,7 @@ import ../calendar { Calendar, Day }
 import ../model
 import ../puzzle { Puzzle }
 import ../samples { Case, FileNumber, Sketch, monday }
-import ../settings { Settings }
+import ../settings { Settings, SpacingOptions }
 import ./setup {
   add_puzzle, boat, dry_run_line, expect_refusal, house, night_house, options_of, pattern_of,
   saved_calendar, spacing_of, tall_heart, with_case, with_tool, words_of, write_pool, write_puzzle,
@@ -169,8 +169,13 @@ fn take_steps(
 
     now = saved_calendar()
     expect now.entries == state.entries and now.withdrawn == state.withdrawn
-    expect now.settings
-      == Settings { near_cells: state.saved.near_cells, gap_days: state.saved.gap_days }
+    expect now.settings == Settings {
+      spacing: SpacingOptions {
+        near_cells: state.saved.near_cells,
+        gap_days: state.saved.gap_days,
+      },
+    }
+
     check(step, today, was, now)
   }
 }

@@ -2,7 +2,7 @@
 import time
 import server/scenarios { CommandResult, check_concurrent, read_file, run_command, write_file }
 import ../model
-import ../settings { Settings }
+import ../settings { Settings, SpacingOptions }
 import ./setup {
   add_puzzle, all_easy, expect_refusal, place_tree, saved, saved_calendar, with_christmas,
   with_history, with_houses, with_pool, with_tool, words_of,
@@ -60,8 +60,10 @@ test "withdraw, place and swap leave the settings as they were" with scenarios {
       "swap cal 2035-12-25 2035-12-24 --gap-days 1",
     ] {
       expect run_command(command).exit_code == 0
-      expect saved_calendar().settings
-        == Settings { time_zone: "Asia/Tokyo", near_cells: 4, gap_days: 180 }
+      expect saved_calendar().settings == Settings {
+        time_zone: "Asia/Tokyo",
+        spacing: SpacingOptions { near_cells: 4, gap_days: 180 },
+      }
     }
   })
 }
@@ -128,7 +130,7 @@ test "a command goes by the settings that another run saves just before its turn
         "extend cal pool --from 2035-04-05 --days 1 --near-cells 2",
       ),
     )
-    expect saved_calendar().settings.gap_days == 180
+    expect saved_calendar().settings.spacing.gap_days == 180
   })
 }
 
