@@ -20,12 +20,12 @@ pub fn Amendment.day(self) -> Day {
   }
 }
 
-// The amendment takes this entry off its day.
+// The amendment takes this entry out of the calendar. A swap only moves its entries.
 pub spec fn Amendment.removes(self, day: Day, entry: Puzzle, today: Day) -> Bool {
   match self {
     :withdraw(named) => day == named
     :place(named, puzzle, _) => day == named or (day > today and entry.name == puzzle.name)
-    :swap(one, another, _) => day == one or day == another
+    :swap(_, _, _) => false
   }
 }
 
@@ -63,8 +63,25 @@ pub spec fn keeps_gap(entries: Entries, from: Day, to: Day, spacing: Spacing) ->
   }
 }
 
-// What an amendment did. `removed` has the entries that lost their dates, in order of date.
-pub data Amended { before: Calendar, after: Calendar, removed: List<Entry> }
+// Something that happened to one entry. A moved entry has its new day.
+pub type Effect = withdrew(Entry) | removed(Entry) | placed(Entry) | moved(entry: Entry, from: Day)
+
+// The amendment has this effect on a calendar with these entries.
+pub spec fn Amendment.has_effect(self, effect: Effect, was: Entries, today: Day) -> Bool {
+  match effect {
+    :withdrew(entry) => self is :withdraw(day) and entry.day == day and was.get(day) == entry.puzzle
+    :removed(entry) => self is :place(_, _, _)
+      and was.get(entry.day) == entry.puzzle
+      and @removes(entry.day, entry.puzzle, today)
+    :placed(entry) => self is :place(day, puzzle, _) and entry == Entry { day, puzzle }
+    :moved(entry, from) => self is :swap(one, another, _)
+      and ((from == one and entry.day == another) or (from == another and entry.day == one))
+      and was.get(from) == entry.puzzle
+  }
+}
+
+// What an amendment did. `effects` is in order of date, but with a placed entry last.
+pub data Amended { before: Calendar, after: Calendar, effects: List<Effect> }
 
 // The amendment was allowed, and it was made in full, with nothing else changed.
 pub spec fn Amended.is_right(self, amendment: Amendment, today: Day) -> Bool {
@@ -82,11 +99,8 @@ pub spec fn Amended.is_right(self, amendment: Amendment, today: Day) -> Bool {
         now.get(day) == was.get(day)
       }
     })
-    and (every entry in @removed {
-      was.get(entry.day) == entry.puzzle and amendment.removes(entry.day, entry.puzzle, today)
-    })
-    and (every day, entry in was {
-      not amendment.removes(day, entry, today) or @removed.any(listed => listed.day == day)
+    and (every effect: Effect {
+      @effects.has(effect) == amendment.has_effect(effect, was, today)
     })
     and match amendment {
       :withdraw(day) => @after.withdrawn == @before.withdrawn + [Entry { day, puzzle: was[day] }]
@@ -129,11 +143,10 @@ pub fn Amendment.apply(self, take before: Calendar, today: Day) -> Amended {
   }
 
   refuse_if_shipped(@day(), today)
-  if self is :swap(one, another, _) and one == another { fail Refusal.given_twice(one) }
   match self {
     :withdraw(day) => withdraw(before, day)
     :place(day, puzzle, given) => place(before, day, puzzle, given, today)
-    :swap(one, another, given) => exchange(before, min(one, another), max(one, another), given)
+    :swap(one, another, given) => swap(before, min(one, another), max(one, another), given)
   }
 }
 
@@ -141,7 +154,7 @@ fn withdraw(take before: Calendar, day: Day) -> Amended {
   entry = Entry { day, puzzle: before.entries.get(day) else fail Refusal.open(day) }
   var after = before.without(Set.of([day]))
   after.add_withdrawn(entry)
-  Amended { before, after, removed: [entry] }
+  Amended { before, after, effects: [:withdrew(entry)] }
 }
 
 fn place(
@@ -183,9 +196,9 @@ fn place(
   if obstacle(after, day, puzzle, spacing) is some(refusal) { fail refusal }
   after.reinstate(puzzle.board)
   after.add(day, puzzle)
-  removed = freed.map(other => entry_on(other, entries))
-  prove every other in freed { removed.any(listed => listed.day == other) }
-  Amended { before, after, removed }
+  var effects = freed.map(other => Effect.removed(entry_on(other, entries)))
+  effects.push(:placed(Entry { day, puzzle }))
+  Amended { before, after, effects }
 }
 
 // Says why the puzzle can't join the entries that would remain. Any of those that has its name has
@@ -218,11 +231,11 @@ fn obstacle(rest: Calendar, day: Day, puzzle: Puzzle, spacing: Spacing) -> Refus
 }
 
 // The entries that move stay as far apart as they were, so each is judged only against the rest.
-fn exchange(take before: Calendar, earlier: Day, later: Day, given: SpacingOptions) -> Amended {
+fn swap(take before: Calendar, earlier: Day, later: Day, given: SpacingOptions) -> Amended {
   spec amendment = Amendment.swap(earlier, later, given)
 
   // Any day before both of them will do for today.
-  proved require earlier < later
+  proved require earlier <= later
   claim every today: Day {
     if today < earlier { succeeds == amendment.is_allowed(old before, today) }
   }
@@ -234,8 +247,8 @@ fn exchange(take before: Calendar, earlier: Day, later: Day, given: SpacingOptio
   }
 
   entries = before.entries
-  days = [earlier, later].filter(day => entries.has(day))
-  if days.is_empty() { fail Refusal.open(earlier) }
+  if earlier == later { fail Refusal.given_twice(earlier) }
+  if not entries.has(earlier) and not entries.has(later) { fail Refusal.open(earlier) }
 
   var after = before.without(Set.of([earlier, later]))
   prove every day, other in entries {
@@ -249,11 +262,19 @@ fn exchange(take before: Calendar, earlier: Day, later: Day, given: SpacingOptio
   spacing = before.settings.spacing_for(given)
   refuse_if_near(after, earlier, entries.get(later), spacing)
   refuse_if_near(after, later, entries.get(earlier), spacing)
-  if entries.get(later) is some(puzzle) { after.add(earlier, puzzle) }
-  if entries.get(earlier) is some(puzzle) { after.add(later, puzzle) }
-  removed = days.map(day => entry_on(day, entries))
-  prove every day in days { removed.any(listed => listed.day == day) }
-  Amended { before, after, removed }
+
+  var effects = List<Effect>()
+  if entries.get(later) is some(puzzle) {
+    after.add(earlier, puzzle)
+    effects.push(:moved(Entry { day: earlier, puzzle }, later))
+  }
+
+  if entries.get(earlier) is some(puzzle) {
+    after.add(later, puzzle)
+    effects.push(:moved(Entry { day: later, puzzle }, earlier))
+  }
+
+  Amended { before, after, effects }
 }
 
 fn refuse_if_near(rest: Calendar, day: Day, arriving: Puzzle?, spacing: Spacing) {

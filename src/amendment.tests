@@ -18,7 +18,7 @@ test "each swap does what the slow model does, and brings no near boards togethe
       }
 
       now = amended.after
-      expect report.changes(amendment, amended) == expected
+      expect report.effects(amended.effects) == expected
       expect now.entries == state.entries and now.withdrawn == was.withdrawn
       expect crowded_pairs(now, case) <= crowded_pairs(was, case)
     }

@@ -369,7 +369,7 @@ fn amend_calendar(path: Path, amendment: Amendment) -> Amended {
 
 fn withdraw(path: Path, day: Day) -> u8 {
   amended = amend_calendar(path, :withdraw(day)) catch e { return give_up(path, () => fail e) }
-  print_changes(report.changes(:withdraw(day), amended))
+  print_changes(report.effects(amended.effects))
 }
 
 fn place(path: Path, day: Day, file: Path, options: EditOptions) -> u8 {
@@ -389,7 +389,7 @@ fn place(path: Path, day: Day, file: Path, options: EditOptions) -> u8 {
   amend_and_report(path, :place(day, puzzle, options.spacing()), options.dry_run, found)
 }
 
-fn swap_days(path: Path, one: Day, another: Day, options: EditOptions) -> u8 {
+fn swap(path: Path, one: Day, another: Day, options: EditOptions) -> u8 {
   claim never uses files except [files.read, amend_calendar]
   claim if options.dry_run { amend_calendar never called }
 
@@ -414,7 +414,7 @@ fn amend_and_report(
   }
 
   if is_dry_run { report_dry_run() }
-  print_changes(report.changes(amendment, amended))
+  print_changes(report.effects(amended.effects))
 }
 
 // Nothing else may say which entries went, so lines that are lost go to standard error.
@@ -469,6 +469,6 @@ fn main() -> u8 {
     :place(calendar, date, file, options) =>
       place(calendar.path(), date.day_number(), file.path(), options)
     :swap(calendar, date1, date2, options) =>
-      swap_days(calendar.path(), date1.day_number(), date2.day_number(), options)
+      swap(calendar.path(), date1.day_number(), date2.day_number(), options)
   }
 }

@@ -3,7 +3,8 @@ import tzdata
 import ./amendment { Amended, Amendment, keeps_gap }
 import ./board { Board }
 import ./calendar {
-  Calendar, Day, Entries, Spacing, clashes, has_name, clashes_are_mutual, is_blocked, is_withdrawn,
+  Calendar, Day, Entries, Entry, Spacing, clashes, has_name, clashes_are_mutual, is_blocked,
+  is_withdrawn,
 }
 import ./likeness { is_near, nearness_is_mutual }
 import ./planner { adds_no_clash, has_no_repeats, keeps_entries, keeps_near_boards_apart }
@@ -282,7 +283,10 @@ pub proof fn no_entry_goes_unlisted(amended: Amended, amendment: Amendment, toda
   require amended.is_right(amendment, today)
   claim every day, puzzle in amended.before.entries {
     amended.after.entries.get(day) == puzzle
-      or amended.removed.any(entry => entry.day == day and entry.puzzle == puzzle)
+      or amended.effects.has(:withdrew(Entry { day, puzzle }))
+      or amended.effects.has(:removed(Entry { day, puzzle }))
+      or (amendment is :swap(one, another, _)
+        and amended.effects.has(:moved(Entry { day: origin(day, one, another), puzzle }, day)))
   }
 }
 

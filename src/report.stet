@@ -2,8 +2,8 @@
 import printf
 import time
 import unicode
-import ./amendment { Amendment, Amended }
-import ./calendar { Calendar, Day, Entries }
+import ./amendment { Effect }
+import ./calendar { Calendar, Day, Entries, Entry }
 import ./forecast { Shortage, Supply, forecast }
 import ./planner { Rules, keeps_entries }
 import ./request { Span }
@@ -122,26 +122,18 @@ pub fn upcoming(entries: Entries, today: Day) -> Text {
   )
 }
 
-fn change_line(day: Day, verb: Str, name: Str) -> Text {
-  "{date(day)}: {verb} {printf.replace_control_chars(name)}\n"
+// A line for each thing that `withdraw`, `place` or `swap` did.
+pub fn effects(done: [Effect]) -> Text {
+  lines = done.map(effect => match effect {
+    :withdrew(entry) => "{effect_on(entry, "withdrew")}\n"
+    :removed(entry) => "{effect_on(entry, "removed")}\n"
+    :placed(entry) => "{effect_on(entry, "placed")}\n"
+    :moved(entry, from) => "{effect_on(entry, "moved")} from {date(from)}\n"
+  })
+
+  lines.join("")
 }
 
-// A line for each entry that lost its date, and then for any that got one. An entry that's swapped
-// has just one, in order of the new dates.
-pub fn changes(amendment: Amendment, amended: Amended) -> Text {
-  match amendment {
-    :withdraw(day) => change_line(day, "withdrew", amended.before.entries[day].name)
-    :place(day, puzzle, _) => {
-      removed = amended.removed.map(entry => change_line(entry.day, "removed", entry.puzzle.name))
-      removed.join("") + change_line(day, "placed", puzzle.name)
-    }
-    :swap(one, another, _) => {
-      moved = amended.removed.reversed().map(entry => {
-        new_day = if entry.day == one { another } else { one }
-        change_line(new_day, "moved", "{entry.puzzle.name} from {date(entry.day)}")
-      })
-
-      moved.join("")
-    }
-  }
+fn effect_on(entry: Entry, verb: Str) -> Text {
+  "{date(entry.day)}: {verb} {printf.replace_control_chars(entry.puzzle.name)}"
 }
