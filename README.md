@@ -131,15 +131,14 @@ A pool of 10,000 boards of 10 by 10 takes a few seconds, or about two minutes
 at the widest spacing.
 
 Editing a file doesn't correct its entry. If `entries` has any with a file's name, shipped or
-not, and its board repeats none of them, this page calls the file *changed*, though the entry may have
-been placed from another file of that name. It's skipped, and left out of every count, forecast and line
+not, and its board repeats none of them, the file has a name clash. It's skipped, and left out of every count, forecast and line
 about repeats. Standard error gives the latest date with that name:
 
     puzzles: skipped tree.txt: 2035-12-25 has another board under that name; place it there only if you changed it to replace that board, or else rename it or take it out of the pool
 
 If any entry with that name has shipped, the advice is to `rename it to publish it as a new puzzle, or
 take it out of the pool`. A file that was only rotated, mirrored, recolored or given another difficulty
-hasn't changed.
+has no name clash.
 
 ## What's proved
 These hold for every calendar, pool and choice of options, in a run that finishes. The rules on saving
@@ -192,7 +191,7 @@ read last thing before the file is written, so a date that begins during the wri
 - A board stays withdrawn, however it's rotated, mirrored or recolored, until one that repeats it is placed.
 
 **The numbers in `extend`'s report,** though printing them is only tested:
-- The forecast and the counts leave out the files that have changed or repeat a withdrawn board, and no
+- The forecast and the counts leave out the files that have a name clash or repeat a withdrawn board, and no
   other puzzle.
 - Each difficulty in the pattern runs out as forecast: that date stays empty, and its earlier dates have
   puzzles, back to the run's first date. This supposes that the pool and the options stay the same,
@@ -230,11 +229,11 @@ no two of a folder's files have the same name.
 - All that `list`, `withdraw`, `place` and `swap` print, their exit codes, and the line about a
   withdrawn board.
 - The exit codes 2 and 3, and the text of the error messages and of the lines about skipped files,
-  including which advice a changed file gets.
+  including which advice a name clash gets.
 - That a crash, a power cut or a failing disk leaves the old calendar or the new one, that two runs at
   once take turns, and that `init` never replaces a file.
 
-Repeats, nearness, changed files, the counts and mixes of commands over several days are also compared
+Repeats, nearness, name clashes, the counts and mixes of commands over several days are also compared
 with a slow model that has turns of its own, and a script publishes ten years from 10,000 puzzles with
 the built program, and then edits them.
 

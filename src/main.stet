@@ -15,7 +15,7 @@ import ./promises { is_as_requested, is_on_schedule, keeps_begun_dates }
 import ./puzzle { BadPuzzle, Puzzle }
 import ./report { Outcome }
 import ./request { BadRequest, EditOptions, Request }
-import ./screening { Changed, screen }
+import ./screening { NameClash, screen }
 import ./settings { SpacingOptions, Settings }
 
 // Extends a daily puzzle calendar from a pool of candidates.
@@ -135,7 +135,7 @@ fn plan(
   var after = planner.extended(before, pool.candidates, rules, span.first, span.last)
   after.settings = settings
 
-  // An unchanged file that has an entry's name repeats that entry, so it got no date.
+  // A candidate that has an entry's name repeats that entry, so it got no date.
   prove every day, puzzle in after.entries {
     before.entries.has(day) or not has_name(before.entries, puzzle.name)
   }
@@ -238,12 +238,14 @@ fn extend(path: Path, folder: Path, request: Request) -> u8 {
         last preview returned previewed
           and (result == 0)
             == (previewed.is_full()
-              and previewed.pool.changed.is_empty()
+              and previewed.pool.name_clashes.is_empty()
               and found.rejected.is_empty())
       } else {
         last update_calendar returned saved
           and (result == 0)
-            == (saved.is_full() and saved.pool.changed.is_empty() and found.rejected.is_empty())
+            == (saved.is_full()
+              and saved.pool.name_clashes.is_empty()
+              and found.rejected.is_empty())
       })
   }
 
@@ -252,9 +254,9 @@ fn extend(path: Path, folder: Path, request: Request) -> u8 {
     last read_pool returned found
       and report_rejected(found.rejected) called
       and (if request.dry_run {
-        last preview returned previewed and report_changed(previewed.pool.changed) called
+        last preview returned previewed and report_name_clashes(previewed.pool.name_clashes) called
       } else {
-        last update_calendar returned saved and report_changed(saved.pool.changed) called
+        last update_calendar returned saved and report_name_clashes(saved.pool.name_clashes) called
       })
   }
 
@@ -269,12 +271,12 @@ fn extend(path: Path, folder: Path, request: Request) -> u8 {
     return give_up(path, () => fail e)
   }
 
-  report_changed(outcome.pool.changed)
+  report_name_clashes(outcome.pool.name_clashes)
   if request.dry_run { report_dry_run() }
 
   if not print_report(report.whole(outcome)) { return report_lost }
 
-  skipped_any = not pool.rejected.is_empty() or not outcome.pool.changed.is_empty()
+  skipped_any = not pool.rejected.is_empty() or not outcome.pool.name_clashes.is_empty()
   if outcome.empty_count() > 0 or skipped_any { needs_attention } else { 0 }
 }
 
@@ -285,7 +287,7 @@ fn report_rejected(files: [Rejected]) {
 }
 
 // Nothing says whether the file was edited, or its entry was placed from another of its name.
-fn report_changed(files: [Changed]) {
+fn report_name_clashes(files: [NameClash]) {
   claim every file in files { report_skipped(file.name, _) called }
 
   for file in files {

@@ -56,7 +56,7 @@ pub fn distance(a: Board, b: Board) -> Int? {
 }
 
 // Returns the latest day that has the file's name, unless one of those days has its board too.
-pub fn changed_since(entries: Entries, file: Puzzle) -> Day? {
+pub fn latest_day_of_clash(entries: Entries, file: Puzzle) -> Day? {
   days = entries.keys().filter(day => entries[day].name == file.name)
   if days.any(day => distance(file.board, entries[day].board) == 0) { none } else { days.max() }
 }
@@ -115,7 +115,7 @@ pub fn State.save(edit self, given: Options) {
 pub fn State.extend(edit self, days: Int, case: Case, given: Options, today: Day) {
   @save(given)
   candidates = case.pool().filter(file => {
-    changed_since(@entries, file) is none and not is_withdrawn(@withdrawn, file)
+    latest_day_of_clash(@entries, file) is none and not is_withdrawn(@withdrawn, file)
   })
 
   @entries = filled(@entries, candidates, case, @spacing(given), today + 1, today + days)

@@ -12,7 +12,7 @@ import ./puzzle { Puzzle }
 import ./report { Outcome }
 import ./request { Request }
 import ./schedule { forecast_is_on_schedule, scheduled }
-import ./screening { is_changed }
+import ./screening { has_name_clash }
 import ./settings { SpacingOptions }
 import ./standard_form { is_repeat, same_form_means_repeat }
 
@@ -69,8 +69,8 @@ pub spec fn is_as_requested(
     }
 }
 
-// Of the puzzles that fit a date, it gets the first, as if the changed and withdrawn files
-// weren't there. That's what a forecast counts on.
+// Of the puzzles that fit a date, it gets the first, as if the withdrawn files and those with a
+// name clash weren't there. That's what a forecast counts on.
 pub spec fn is_on_schedule(
   outcome: Outcome,
   puzzles: [Puzzle],
@@ -331,8 +331,8 @@ pub proof fn withdrawn_board_stays_withdrawn(
   if amendment is :place(_, puzzle, _) { same_form_means_repeat(puzzle.board, board) }
 }
 
-// A run never makes a file changed or withdrawn, or the reverse. So later runs with the same pool
-// have the same candidates, as a forecast supposes.
+// A run never gives a file a name clash or withdraws it, or the reverse. So later runs with the
+// same pool have the same candidates, as a forecast supposes.
 pub proof fn later_runs_have_same_candidates(
   before: Calendar,
   after: Calendar,
@@ -346,11 +346,11 @@ pub proof fn later_runs_have_same_candidates(
   require is_as_requested(before, after, puzzles, request, today)
   require puzzles.all_distinct(puzzle => puzzle.name)
 
-  claim puzzles.filter(file => not is_changed(file, now))
-    == puzzles.filter(file => not is_changed(file, was))
+  claim puzzles.filter(file => not has_name_clash(file, now))
+    == puzzles.filter(file => not has_name_clash(file, was))
   claim after.withdrawn == before.withdrawn
 
-  prove every file in puzzles { is_changed(file, now) == is_changed(file, was) } by {
+  prove every file in puzzles { has_name_clash(file, now) == has_name_clash(file, was) } by {
     same_form_means_repeat(file.board, file.board)
   }
 }

@@ -71,9 +71,9 @@ fn dates(outcome: Outcome) -> Text {
 
 // Names the files that can't be published: repeats, withdrawn boards, and those with a difficulty
 // that no day has.
-fn refusals(outcome: Outcome) -> Text {
+fn unpublishable_files(outcome: Outcome) -> Text {
   var text = "", first_names = Map<Form, Text>()
-  for puzzle in outcome.pool.unchanged {
+  for puzzle in outcome.pool.others {
     reason = if outcome.after.day_of(puzzle.board) is some(day) {
       original = outcome.after.entries[day].name
       if original == puzzle.name { continue }
@@ -109,7 +109,7 @@ fn describe(shortage: Shortage?) -> Text {
 }
 
 pub fn whole(outcome: Outcome) -> Text {
-  sections = [dates(outcome), refusals(outcome), supplies(outcome)]
+  sections = [dates(outcome), unpublishable_files(outcome), supplies(outcome)]
   sections.filter(section => not section.is_empty()).join("\n")
 }
 

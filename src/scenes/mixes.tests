@@ -74,7 +74,7 @@ test "as days pass, each run saves and reports what the slow model gives" (
     var entries = copy case.calendar().entries, first = monday
     for run in runs {
       result = run_command("extend cal pool --days {run.days} {options_of(case)}")
-      pool = case.pool().filter(file => model.changed_since(entries, file) is none)
+      pool = case.pool().filter(file => model.latest_day_of_clash(entries, file) is none)
       candidates = pool.filter(file => not model.is_withdrawn(withdrawn, file))
       expected =
         model.filled(entries, candidates, case, case.rules().spacing, first, first + run.days - 1)

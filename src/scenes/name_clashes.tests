@@ -8,9 +8,9 @@ import ../model
 import ../puzzle { Puzzle }
 import ../samples { Case, monday }
 import ./setup {
-  add_puzzle, changed_line, dry_run_line, heart, house, mended_heart, moment, options_of, place_it,
-  place_tree, rename_it, saved, saved_calendar, set_clock, star, tree, with_case, with_history,
-  with_pool, write_pool, write_puzzle,
+  add_puzzle, name_clash_line, dry_run_line, heart, house, mended_heart, moment, options_of,
+  place_it, place_tree, rename_it, saved, saved_calendar, set_clock, star, tree, with_case,
+  with_history, with_pool, write_pool, write_puzzle,
 }
 
 test "a file that was corrected after it got a date is skipped" with scenarios {
@@ -19,7 +19,7 @@ test "a file that was corrected after it got a date is skipped" with scenarios {
     was = read_file("cal")
     expect run_command("extend cal pool --from 2035-04-02 --days 1") == CommandResult {
       exit_code: 1,
-      stderr: changed_line("heart", "2035-01-01", place_it),
+      stderr: name_clash_line("heart", "2035-01-01", place_it),
       stdout: """
         2035-04-02 Mon  easy  EMPTY
         2035-04-02 to 2035-04-02: 0 added, 1 empty
@@ -35,14 +35,14 @@ test "a file that was corrected after it got a date is skipped" with scenarios {
   })
 }
 
-test "a dry run skips a changed file too, and gives its latest date" with scenarios {
+test "a dry run skips a name clash too, and gives the name's latest date" with scenarios {
   history = [("2020-01-06", "heart", heart), ("2020-04-06", "heart", mended_heart)]
   with_history(if each(true, false) { history.reversed() } else { history }, () => {
     add_puzzle("heart", "easy", "B..BB./.BBBBB/B..BB.")
     add_puzzle("star", "easy", star)
     expect run_command("extend cal pool --from 2035-01-01 --days 1 --dry-run") == CommandResult {
       exit_code: 1,
-      stderr: changed_line("heart", "2020-04-06", rename_it) + dry_run_line,
+      stderr: name_clash_line("heart", "2020-04-06", rename_it) + dry_run_line,
       stdout: """
         2035-01-01 Mon  easy  star.txt
         2035-01-01 to 2035-01-01: 1 added, 0 empty
@@ -62,12 +62,12 @@ test "a published board is remembered after its file has changed" with scenarios
     add_puzzle("ant", "hard", "a")
     add_puzzle("ape", "easy", "yzx/yzx/zxy/zxy")
     result = run_command("extend cal pool --days 2")
-    expect result.exit_code == 1 and result.stderr == changed_line("ant", "2027-01-04", place_it)
+    expect result.exit_code == 1 and result.stderr == name_clash_line("ant", "2027-01-04", place_it)
     expect saved() == "01-04 ant, 01-05 bee"
   })
 }
 
-test "a pool's file isn't called changed because another of its name was placed" with scenarios {
+test "a pool's file isn't blamed when another of its name was placed" with scenarios {
   with_history([], () => {
     write_puzzle("holidays/tree.txt", "medium", "..Y../..G../.GrG./GGGrG/..B../.BBB.")
     add_puzzle("tree", "medium", tree)
@@ -91,7 +91,7 @@ test "a pool's file isn't called changed because another of its name was placed"
   })
 }
 
-test "a file that repeats any entry of its name hasn't changed" with scenarios {
+test "a file that repeats any entry of its name has no name clash" with scenarios {
   with_history([("2035-01-01", "heart", heart), ("2035-04-02", "heart", mended_heart)], () => {
     add_puzzle("heart", "hard", each("##g#/#ggg/ggg#/#ggg/g#g#", mended_heart))
     add_puzzle("star", "easy", star)
@@ -115,7 +115,7 @@ test "under a new name, a changed board is an ordinary candidate" with scenarios
     for name in ["heart", new_name] { add_puzzle(name, "easy", mended_heart) }
     expect run_command("extend cal pool --from 2035-04-02 --days 1") == CommandResult {
       exit_code: 1,
-      stderr: changed_line("heart", "2035-01-01", place_it),
+      stderr: name_clash_line("heart", "2035-01-01", place_it),
       stdout: """
         2035-04-02 Mon  easy  {new_name}.txt
         2035-04-02 to 2035-04-02: 1 added, 0 empty
@@ -135,19 +135,19 @@ test "a changed file can be placed to correct it, until one of its dates ships" 
     midnight = moment("2027-03-02T00:00:00Z")
     (now, advice, exit_code) = each((midnight - 1m, place_it, 0), (midnight, rename_it, 2))
     set_clock(now)
-    expect run_command("extend cal pool").stderr == changed_line("heart", "2035-01-01", advice)
+    expect run_command("extend cal pool").stderr == name_clash_line("heart", "2035-01-01", advice)
     expect run_command("place cal 2035-01-01 pool/heart.txt").exit_code == exit_code
     expect run_command("extend cal pool").stderr.is_empty() == (exit_code == 0)
   })
 }
 
-test "a changed file is reported even if the report is lost" with scenarios {
+test "a name clash is reported even if the report is lost" with scenarios {
   with_history([("2035-01-01", "heart", heart)], () => {
     add_puzzle("heart", "easy", mended_heart)
     process = start_command("extend cal pool --days 1")
     process.close_output()
     expect process.wait_for_exit(1m) == 3
-    expect process.stderr().starts_with(changed_line("heart", "2035-01-01", place_it))
+    expect process.stderr().starts_with(name_clash_line("heart", "2035-01-01", place_it))
   })
 }
 
@@ -164,17 +164,17 @@ test "two runs at once can't publish two versions of a file" with scenarios {
   })
 }
 
-test "changed files are reported, and otherwise a run goes as if they weren't there" (case: Case)
+test "name clashes are reported, and a run goes as if those files weren't there" (case: Case)
     with scenarios {
   with_case(case, () => {
     var others = List<Puzzle>(), stderr = ""
     for file in case.pool() {
-      if model.changed_since(case.calendar().entries, file) is some(number) {
+      if model.latest_day_of_clash(case.calendar().entries, file) is some(number) {
         date = time.Date.from_day_number(number)
         is_upcoming =
           case.calendar().entries.all((other, entry) => entry.name != file.name or other >= monday)
         advice = if is_upcoming { place_it } else { rename_it }
-        stderr.add(changed_line(file.name.trim_suffix(".txt"), "{date}", advice))
+        stderr.add(name_clash_line(file.name.trim_suffix(".txt"), "{date}", advice))
       } else {
         others.push(file)
       }

@@ -189,6 +189,6 @@ pub const dry_run_line = "puzzles: this is a dry run, so nothing was saved\n"
 pub const rename_it = "rename it to publish it as a new puzzle, or take it out of the pool"
 pub const place_it = "place it there only if you changed it to replace that board, or else rename it or take it out of the pool"
 
-pub fn changed_line(name: Str, date: Str, advice: Str) -> Text {
+pub fn name_clash_line(name: Str, date: Str, advice: Str) -> Text {
   "puzzles: skipped {name}.txt: {date} has another board under that name; {advice}\n"
 }

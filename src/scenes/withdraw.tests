@@ -8,7 +8,7 @@ import ../calendar_file
 import ../model
 import ../samples { Case }
 import ./setup {
-  add_puzzle, changed_line, expect_refusal, heart, options_of, rename_it, saved, saved_calendar,
+  add_puzzle, name_clash_line, expect_refusal, heart, options_of, rename_it, saved, saved_calendar,
   star, turned_heart, with_broken_heart, with_case, with_history, with_pool, write_pool,
 }
 
@@ -119,14 +119,15 @@ test "a withdrawn board gets no date, and one line among the repeats" with scena
   })
 }
 
-test "a withdrawn board that's changed, or repeats an entry, is treated as that" with scenarios {
+test "a withdrawn board with a name clash, or that repeats an entry, is treated as that"
+    with scenarios {
   history = [("2020-01-06", "heart", heart), ("2020-01-07", "boat", "ab")]
   withdrawn = [("2035-01-01", "love", heart), ("2035-01-02", "star", star)]
   with_history(history, withdrawn, () => {
     for name in ["heart", "love"] { add_puzzle(name, "easy", heart) }
     add_puzzle("boat", "easy", star)
     result = run_command("extend cal pool --from 2035-01-01 --days 1")
-    expect result.stderr == changed_line("boat", "2020-01-07", rename_it)
+    expect result.stderr == name_clash_line("boat", "2020-01-07", rename_it)
     expect result.stdout.split_text("\n\n").get(1)
       == "love.txt repeats heart.txt, which has 2020-01-06"
   })
@@ -138,7 +139,7 @@ test "but for its line, a run goes as if a withdrawn file weren't there" (case: 
     calendar = case.calendar()
     withdrawn = case.pool().filter(file => {
       model.is_withdrawn(calendar.withdrawn, file)
-        and model.changed_since(calendar.entries, file) is none
+        and model.latest_day_of_clash(calendar.entries, file) is none
         and calendar.entries.all((_, entry) => model.distance(file.board, entry.board) != 0)
     })
 
