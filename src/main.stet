@@ -7,15 +7,16 @@ import time
 import tzdata
 import zone
 import ./amendment { Amended, Amendment, Refusal, refuse_if_shipped }
-import ./calendar { Calendar, Day, has_name }
+import ./calendar { Calendar, Day }
 import ./calendar_file { Damaged }
+import ./extension { Outcome, plan }
 import ./planner
 import ./pool { Rejected, read_pool, read_puzzle }
 import ./promises { is_as_requested, is_on_schedule, keeps_begun_dates }
 import ./puzzle { BadPuzzle, Puzzle }
-import ./report { Outcome }
+import ./report
 import ./request { BadRequest, EditOptions, Request }
-import ./screening { NameClash, screen }
+import ./screening { NameClash }
 import ./settings { SpacingOptions, Settings }
 
 // Extends a daily puzzle calendar from a pool of candidates.
@@ -104,43 +105,6 @@ fn local_today(settings: Settings) -> Day {
   }
 
   players.to_local(Clock.now()).date.day_number()
-}
-
-fn plan(
-  take before: Calendar,
-  puzzles: [Puzzle],
-  request: Request,
-  settings: Settings,
-  today: Day,
-) -> Outcome {
-  proved require request.leaves(before.settings, settings)
-  claim if succeeds { result.after.settings == settings }
-
-  // No date up to today changes, even from empty to filled.
-  claim if succeeds {
-    every day: Day {
-      day > today or result.after.entries.get(day) == (old before).entries.get(day)
-    }
-  }
-
-  claim if succeeds {
-    identical(result.before, before)
-      and is_as_requested(before, result.after, puzzles, request, today)
-      and is_on_schedule(result, puzzles, request, today)
-  }
-
-  rules = request.rules(settings)
-  span = request.span(today)
-  pool = screen(puzzles, before, today)
-  var after = planner.extended(before, pool.candidates, rules, span.first, span.last)
-  after.settings = settings
-
-  // A candidate that has an entry's name repeats that entry, so it got no date.
-  prove every day, puzzle in after.entries {
-    before.entries.has(day) or not has_name(before.entries, puzzle.name)
-  }
-
-  Outcome { pool, before, after, span, rules }
 }
 
 // A run that changes nothing leaves the file as it is, however it's laid out.

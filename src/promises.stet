@@ -6,10 +6,10 @@ import ./calendar {
   Calendar, Day, Entries, Entry, Spacing, clashes, has_name, clashes_are_mutual, is_blocked,
   is_withdrawn,
 }
+import ./extension { Outcome }
 import ./likeness { is_near, nearness_is_mutual }
 import ./planner { adds_no_clash, has_no_repeats, keeps_entries, keeps_near_boards_apart }
 import ./puzzle { Puzzle }
-import ./report { Outcome }
 import ./request { Request }
 import ./schedule { forecast_is_on_schedule, scheduled }
 import ./screening { has_name_clash }

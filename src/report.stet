@@ -3,48 +3,10 @@ import printf
 import time
 import unicode
 import ./amendment { Effect }
-import ./calendar { Calendar, Day, Entries, Entry }
-import ./forecast { Shortage, Supply, forecast }
-import ./planner { Rules, keeps_entries }
-import ./request { Span }
-import ./screening { Screened }
+import ./calendar { Day, Entries, Entry }
+import ./extension { Outcome }
+import ./forecast { Shortage }
 import ./standard_form { Form, standard_form }
-
-// What a run did.
-pub data Outcome { pool: Screened, before: Calendar, after: Calendar, span: Span, rules: Rules }
-
-// Each date that the run covered has a puzzle.
-pub spec fn Outcome.is_full(self) -> Bool {
-  every day in @span.first..=@span.last { @after.entries.has(day) }
-}
-
-// The report has a line for each of these.
-fn Outcome.open_days(self) -> List<Day> {
-  claim every day: Day {
-    result.has(day) == (@span.first <= day <= @span.last and not @before.entries.has(day))
-  }
-
-  claim every at in 1..result.size { result[at - 1] < result[at] }
-
-  var days = List<Day>()
-  for day in @span.first..=@span.last {
-    if not @before.entries.has(day) { days.push(day) }
-  }
-
-  days
-}
-
-pub fn Outcome.added_count(self) -> Int { @after.entries.size - @before.entries.size }
-
-pub fn Outcome.empty_count(self) -> Int {
-  claim if keeps_entries(@before.entries, @after.entries) { (result == 0) == @is_full() }
-
-  @open_days().count(day => not @after.entries.has(day))
-}
-
-pub fn Outcome.supplies(self) -> List<Supply> {
-  forecast(@after, @pool.candidates, @rules, @span.first)
-}
 
 const weekdays = ["Mon", "Tue", "Wed", "Thu", "Fri", "Sat", "Sun"]
 
