@@ -1,7 +1,6 @@
 // The command line, and everything that changes the calendar's file.
 import cli
 import io
-import printf
 import system
 import time
 import tzdata
@@ -32,6 +31,17 @@ type Command =
   | swap(calendar: cli.File, date1: time.Date, date2: time.Date, EditOptions)
 
 Command is cli.Cli
+
+fn Command.calendar(self) -> Path {
+  match self {
+    :init(calendar)
+      | :extend(calendar, _, _)
+      | :list(calendar)
+      | :withdraw(calendar, _)
+      | :place(calendar, _, _, _)
+      | :swap(calendar, _, _, _) => calendar.path()
+  }
+}
 
 // There are three ways to write a file, and `io.save_new` can't change one that exists.
 claim never uses files except [files.read, io.save_new, update_calendar, amend_calendar]
@@ -89,10 +99,7 @@ const report_lost: u8 = 3
 
 // `extend` doesn't make a missing calendar, or a mistyped path would publish every board again.
 fn init(path: Path) -> u8 {
-  io.save_new(path, calendar_file.encode(Calendar.new())) catch e {
-    return stop(failed, e.unquoted())
-  }
-
+  io.save_new(path, calendar_file.encode(Calendar.new()))
   0
 }
 
@@ -196,7 +203,7 @@ fn extend(path: Path, folder: Path, request: Request) -> u8 {
   claim if request.dry_run { update_calendar never called }
 
   // A script that runs this every night can rely on the exit code to show an empty date.
-  claim if result <= needs_attention {
+  claim if succeeds and result <= needs_attention {
     last read_pool returned found
       and (if request.dry_run {
         last preview returned previewed
@@ -214,7 +221,7 @@ fn extend(path: Path, folder: Path, request: Request) -> u8 {
   }
 
   // Unless the run fails, each file that it skips is named, even if the report is then lost.
-  claim if result != failed {
+  claim if succeeds {
     last read_pool returned found
       and report_rejected(found.rejected) called
       and (if request.dry_run {
@@ -224,19 +231,17 @@ fn extend(path: Path, folder: Path, request: Request) -> u8 {
       })
   }
 
-  pool = read_pool(folder) catch e { return stop(failed, e.unquoted()) }
+  pool = read_pool(folder)
   report_rejected(pool.rejected)
 
-  outcome = (if request.dry_run {
+  outcome = if request.dry_run {
     preview(path, pool.puzzles, request)
   } else {
     update_calendar(path, pool.puzzles, request)
-  }) catch e {
-    return give_up(path, () => fail e)
   }
 
   report_name_clashes(outcome.pool.name_clashes)
-  if request.dry_run { report_dry_run() }
+  if request.dry_run { warn(report.dry_run) }
 
   if not print_report(report.whole(outcome)) { return report_lost }
 
@@ -250,41 +255,19 @@ fn report_rejected(files: [Rejected]) {
   for file in files { report_skipped(file.name, file.reason) }
 }
 
-// Nothing says whether the file was edited, or its entry was placed from another of its name.
 fn report_name_clashes(files: [NameClash]) {
   claim every file in files { report_skipped(file.name, _) called }
 
-  for file in files {
-    date = time.Date.from_day_number(file.latest_day)
-    advice = if file.has_shipped {
-      "rename it to publish it as a new puzzle, or take it out of the pool"
-    } else {
-      "place it there only if you changed it to replace that board, "
-        + "or else rename it or take it out of the pool"
-    }
-
-    report_skipped(file.name, "{date} has another board under that name; {advice}")
-  }
+  for file in files { report_skipped(file.name, report.name_clash(file)) }
 }
 
-fn report_skipped(name: Str, reason: Str) {
-  io.print_error("puzzles: skipped {printf.replace_control_chars(name)}: {reason}")
-}
-
-fn report_dry_run() {
-  io.print_error("puzzles: this is a dry run, so nothing was saved")
-}
+fn report_skipped(name: Str, reason: Str) { warn(report.skipped(name, reason)) }
 
 fn list(path: Path) -> u8 {
   claim never uses files except [files.read]
 
-  lines = {
-    found = read_calendar(path)
-    report.upcoming(found.entries, local_today(found.settings))
-  } catch e {
-    return give_up(path, () => fail e)
-  }
-
+  found = read_calendar(path)
+  lines = report.upcoming(found.entries, local_today(found.settings))
   if print_report(lines) { 0 } else { report_lost }
 }
 
@@ -334,7 +317,7 @@ fn amend_calendar(path: Path, amendment: Amendment) -> Amended {
 }
 
 fn withdraw(path: Path, day: Day) -> u8 {
-  amended = amend_calendar(path, :withdraw(day)) catch e { return give_up(path, () => fail e) }
+  amended = amend_calendar(path, :withdraw(day))
   print_changes(report.effects(amended.effects))
 }
 
@@ -343,13 +326,10 @@ fn place(path: Path, day: Day, file: Path, options: EditOptions) -> u8 {
   claim if options.dry_run { amend_calendar never called }
 
   // FILE may be slow to read, so it comes before this run's turn, but after these refusals.
-  found = read_calendar(path) catch e { return give_up(path, () => fail e) }
-  refuse_if_shipped(day, local_today(found.settings)) catch e { return give_up(path, () => fail e) }
-  puzzle = read_puzzle(file) catch e {
-    return stop(failed, match e {
-      BadPuzzle(problem) => "{file.display()}: {problem}"
-      io.Error(error) => error.unquoted()
-    })
+  found = read_calendar(path)
+  refuse_if_shipped(day, local_today(found.settings))
+  puzzle = read_puzzle(file) catch BadPuzzle(problem) {
+    return stop(failed, report.bad_puzzle(file, problem))
   }
 
   amend_and_report(path, :place(day, puzzle, options.spacing()), options.dry_run, found)
@@ -369,17 +349,15 @@ fn amend_and_report(
   is_dry_run: Bool,
   take found: Calendar? = none,
 ) -> u8 {
-  amended = (if is_dry_run {
+  amended = if is_dry_run {
     before = found else read_calendar(path)
     today = local_today(before.settings)
     amendment.apply(before, today)
   } else {
     amend_calendar(path, amendment)
-  }) catch e {
-    return give_up(path, () => fail e)
   }
 
-  if is_dry_run { report_dry_run() }
+  if is_dry_run { warn(report.dry_run) }
   print_changes(report.effects(amended.effects))
 }
 
@@ -393,48 +371,44 @@ fn print_changes(lines: Str) -> u8 {
 // Returns false if the report was lost, and says so on standard error.
 fn print_report(text: Str) -> Bool {
   io.write_stdout(text) catch e {
-    _ = stop(report_lost, "the run finished, but its report was lost: {e.unquoted()}")
+    _ = stop(report_lost, report.lost(e))
     return false
   }
 
   true
 }
 
-// Says why a command on this calendar failed, and returns the exit code.
-fn give_up(
-  path: Path,
-  failure: fn() fails NoCalendar | Damaged | BadRequest | Refusal | zone.UnknownZone | io.Error,
-) -> u8 {
-  failure() catch e {
-    _ = stop(failed, match e {
-      NoCalendar(_) =>
-        "{path.display()}: there's no such calendar. To start one, use `puzzles init`"
-      Damaged(damage) => "{path.display()}: this isn't a valid calendar: {damage.reason}"
-      BadRequest(mistake) => mistake.message()
-      Refusal(refusal) => refusal.message()
-      zone.UnknownZone(_) => "today's date isn't known, because the time zone in TZ isn't"
-      io.Error(error) => error.unquoted()
-    })
-  }
-
-  failed
-}
+fn warn(message: Str) { io.print_error("puzzles: {message}") }
 
 // Prints the message on standard error, with any control characters escaped, and returns the code.
 fn stop(exit_code: u8, message: Str) -> u8 {
   io.report(exit_code, "puzzles: {system.unquoted_line(message)}")
 }
 
-fn main() -> u8 {
-  command = cli.read<Command>("puzzles") catch e { return cli.report(e) }
+fn run(command: Command) -> u8 {
+  path = command.calendar()
   match command {
-    :init(calendar) => init(calendar.path())
-    :extend(calendar, pool, request) => extend(calendar.path(), pool.path(), request)
-    :list(calendar) => list(calendar.path())
-    :withdraw(calendar, date) => withdraw(calendar.path(), date.day_number())
-    :place(calendar, date, file, options) =>
-      place(calendar.path(), date.day_number(), file.path(), options)
-    :swap(calendar, date1, date2, options) =>
-      swap(calendar.path(), date1.day_number(), date2.day_number(), options)
+    :init(_) => init(path)
+    :extend(_, pool, request) => extend(path, pool.path(), request)
+    :list(_) => list(path)
+    :withdraw(_, date) => withdraw(path, date.day_number())
+    :place(_, date, file, options) => place(path, date.day_number(), file.path(), options)
+    :swap(_, date1, date2, options) => swap(path, date1.day_number(), date2.day_number(), options)
+  }
+}
+
+fn main() -> u8 {
+  claim run never failed or result == failed
+
+  command = cli.read<Command>("puzzles") catch e { return cli.report(e) }
+  run(command) catch e {
+    stop(failed, match e {
+      NoCalendar(_) => report.no_calendar(command.calendar())
+      Damaged(damage) => report.damaged_calendar(command.calendar(), damage)
+      BadRequest(mistake) => mistake.message()
+      Refusal(refusal) => refusal.message()
+      zone.UnknownZone(_) => report.unknown_machine_zone
+      io.Error(error) => error.unquoted()
+    })
   }
 }

@@ -1,11 +1,16 @@
-// What a run tells the person who ran it.
+// What a command tells the person who ran it. A Refusal, a BadRequest and a BadPuzzle each have
+// their messages beside their cases.
+import io
 import printf
 import time
 import unicode
 import ./amendment { Effect }
 import ./calendar { Day, Entries, Entry }
+import ./calendar_file { Damaged }
 import ./extension { Outcome }
 import ./forecast { Shortage }
+import ./puzzle { BadPuzzle }
+import ./screening { NameClash }
 import ./standard_form { Form, standard_form }
 
 const weekdays = ["Mon", "Tue", "Wed", "Thu", "Fri", "Sat", "Sun"]
@@ -98,4 +103,39 @@ pub fn effects(done: [Effect]) -> Text {
 
 fn effect_on(entry: Entry, verb: Str) -> Text {
   "{date(entry.day)}: {verb} {printf.replace_control_chars(entry.puzzle.name)}"
+}
+
+// The rest are for standard error, where each follows the program's name.
+
+pub const dry_run = "this is a dry run, so nothing was saved"
+pub const unknown_machine_zone = "today's date isn't known, because the time zone in TZ isn't"
+
+pub fn skipped(name: Str, reason: Str) -> Text {
+  "skipped {printf.replace_control_chars(name)}: {reason}"
+}
+
+// Nothing says whether the file was edited, or its entry was placed from another of its name.
+pub fn name_clash(clash: NameClash) -> Text {
+  advice = if clash.has_shipped {
+    "rename it to publish it as a new puzzle, or take it out of the pool"
+  } else {
+    "place it there only if you changed it to replace that board, "
+      + "or else rename it or take it out of the pool"
+  }
+
+  "{date(clash.latest_day)} has another board under that name; {advice}"
+}
+
+pub fn no_calendar(path: Path) -> Text {
+  "{path.display()}: there's no such calendar. To start one, use `puzzles init`"
+}
+
+pub fn damaged_calendar(path: Path, damage: Damaged) -> Text {
+  "{path.display()}: this isn't a valid calendar: {damage.reason}"
+}
+
+pub fn bad_puzzle(path: Path, problem: BadPuzzle) -> Text { "{path.display()}: {problem}" }
+
+pub fn lost(error: io.Error) -> Text {
+  "the run finished, but its report was lost: {error.unquoted()}"
 }
