@@ -1,22 +1,20 @@
-// The command line, and everything that changes the calendar's file.
+// The command line, and each command's steps and exit code.
 import cli
 import io
 import system
 import time
-import tzdata
 import zone
-import ./amendment { Amended, Amendment, Refusal, refuse_if_shipped }
+import ./amendment { Refusal, refuse_if_shipped }
 import ./calendar { Calendar, Day }
 import ./calendar_file { Damaged }
-import ./extension { Outcome, plan }
-import ./planner
+import ./change { Change, Done }
 import ./pool { Rejected, read_pool, read_puzzle }
-import ./promises { is_as_requested, is_on_schedule, keeps_begun_dates }
-import ./puzzle { BadPuzzle, Puzzle }
+import ./puzzle { BadPuzzle }
 import ./report
 import ./request { BadRequest, EditOptions, Request }
 import ./screening { NameClash }
-import ./settings { SpacingOptions, Settings }
+import ./settings { Settings, SpacingOptions }
+import ./store { NoCalendar, local_today, preview, read_calendar, update_calendar }
 
 // Extends a daily puzzle calendar from a pool of candidates.
 type Command =
@@ -43,8 +41,8 @@ fn Command.calendar(self) -> Path {
   }
 }
 
-// There are three ways to write a file, and `io.save_new` can't change one that exists.
-claim never uses files except [files.read, io.save_new, update_calendar, amend_calendar]
+// There are two ways to write a file, and `io.save_new` can't change one that exists.
+claim never uses files except [files.read, io.save_new, update_calendar]
 
 // A new calendar is empty.
 claim before io.save_new(_, contents, _) {
@@ -56,29 +54,24 @@ claim before io.save_new(_, contents, _) {
   }
 }
 
-// It's given the command line's options and the puzzles that were read, and never in a dry run.
-claim before update_calendar(_, puzzles, request) {
-  last read_pool returned pool
-    and puzzles == pool.puzzles
-    and not request.dry_run
-    and any cli.read<Command>(_, _, _, _, _) returned command {
-      command is :extend(_, _, given) and given == request
-    }
-}
-
-// It's given the command line's dates and options, and the puzzle that was read, and never in a dry
-// run.
-claim before amend_calendar(_, amendment) {
+// A saved change has the command line's dates and options, and the puzzles that were read, and is
+// never a dry run's.
+claim before update_calendar(_, change) {
   any cli.read<Command>(_, _, _, _, _) returned command {
-    match amendment {
-      :withdraw(day) => command is :withdraw(_, date) and day == date.day_number()
-      :place(day, puzzle, given) => command is :place(_, date, _, options)
+    match change {
+      :extend(puzzles, request) => command is :extend(_, _, given)
+        and given == request
+        and not request.dry_run
+        and last read_pool returned pool
+        and puzzles == pool.puzzles
+      :amend(:withdraw(day)) => command is :withdraw(_, date) and day == date.day_number()
+      :amend(:place(day, puzzle, given)) => command is :place(_, date, _, options)
         and day == date.day_number()
         and given == SpacingOptions { near_cells: options.near_cells, gap_days: options.gap_days }
         and not options.dry_run
         and last read_puzzle returned found
         and puzzle == found
-      :swap(one, another, given) => command is :swap(_, date1, date2, options)
+      :amend(:swap(one, another, given)) => command is :swap(_, date1, date2, options)
         and one == date1.day_number()
         and another == date2.day_number()
         and given == SpacingOptions { near_cells: options.near_cells, gap_days: options.gap_days }
@@ -89,8 +82,8 @@ claim before amend_calendar(_, amendment) {
 
 // Placing a puzzle removes the entries that have its name, so that has to be one that a designer
 // chose, and never one such as stdin or 63, which any piped puzzle gets.
-claim before amend_calendar(_, amendment) {
-  if amendment is :place(_, puzzle, _) { puzzle.name.lower_ascii().ends_with(".txt") }
+claim before update_calendar(_, change) {
+  if change is :amend(:place(_, puzzle, _)) { puzzle.name.lower_ascii().ends_with(".txt") }
 }
 
 const needs_attention: u8 = 1
@@ -103,101 +96,6 @@ fn init(path: Path) -> u8 {
   0
 }
 
-// The date in the calendar's time zone, or in the machine's if it has none.
-fn local_today(settings: Settings) -> Day {
-  players = if settings.time_zone is some(name) {
-    tzdata.load(name) else panic("a ZoneName names a zone")
-  } else {
-    zone.local(system.time_zone())
-  }
-
-  players.to_local(Clock.now()).date.day_number()
-}
-
-// A run that changes nothing leaves the file as it is, however it's laid out.
-fn contents_after(outcome: Outcome, contents: [u8]) -> List<u8> {
-  proved require calendar_file.holds(contents, outcome.before)
-  proved require planner.keeps_entries(outcome.before.entries, outcome.after.entries)
-  proved require outcome.after.withdrawn == outcome.before.withdrawn
-  claim calendar_file.holds(result, outcome.after)
-
-  proof pigeonhole(outcome.before.entries.keys(), day => day, outcome.after.entries.keys())
-  is_same = outcome.added_count() == 0 and outcome.after.settings == outcome.before.settings
-  if is_same { copy contents } else { calendar_file.encode(outcome.after) }
-}
-
-data NoCalendar {}
-
-fn read_calendar(path: Path) -> Calendar {
-  contents = io.read(path) catch io.Error { reason: :missing, .. } { fail NoCalendar {} }
-  calendar_file.decode(contents)
-}
-
-// Other runs wait from the read to the save, so that two can't give out the same date or board.
-fn update_calendar(path: Path, puzzles: [Puzzle], request: Request) -> Outcome {
-  claim never uses files except [files.read, io.update]
-  claim io.update.calls.size <= 1
-  claim if succeeds {
-    planner.keeps_entries(result.before.entries, result.after.entries)
-      and any today: Day { is_on_schedule(result, puzzles, request, today) }
-  }
-
-  var latest: Outcome? = none
-  io.update(path, found => {
-    // This closure's result is what's saved, so the claim is about the file's own bytes.
-    claim if succeeds {
-      found is some(contents)
-        and latest is some(outcome)
-        and last local_today(used) returned today
-        and used == outcome.after.settings
-        and calendar_file.holds(contents, outcome.before)
-        and calendar_file.holds(result, outcome.after)
-        and is_as_requested(outcome.before, outcome.after, puzzles, request, today)
-        and is_on_schedule(outcome, puzzles, request, today)
-    }
-
-    claim if succeeds {
-      last Clock.now returned now
-        and latest is some(outcome)
-        and keeps_begun_dates(outcome.before, outcome.after, now)
-    }
-
-    // That last reading of the date comes once the bytes are ready, however long they took.
-    claim if succeeds {
-      after contents_after returned _ { local_today called }
-    }
-
-    contents = found else fail NoCalendar {}
-    loop {
-      before = calendar_file.decode(contents)
-      settings = request.settings(before.settings)
-      today = local_today(settings)
-      outcome = plan(before, puzzles, request, settings, today)
-      updated = contents_after(outcome, contents)
-
-      // If midnight has passed meanwhile, the plan may fill a date that has now shipped.
-      if local_today(settings) != today { continue }
-      latest = outcome
-      return updated
-    }
-  })
-
-  latest else panic("an update that succeeds has called its closure")
-}
-
-fn preview(path: Path, puzzles: [Puzzle], request: Request) -> Outcome {
-  claim if succeeds {
-    last local_today(used) returned today
-      and used == result.after.settings
-      and is_as_requested(result.before, result.after, puzzles, request, today)
-      and is_on_schedule(result, puzzles, request, today)
-  }
-
-  before = read_calendar(path)
-  settings = request.settings(before.settings)
-  plan(before, puzzles, request, settings, local_today(settings))
-}
-
 fn extend(path: Path, folder: Path, request: Request) -> u8 {
   claim never uses files except [files.read, update_calendar]
   claim if request.dry_run { update_calendar never called }
@@ -206,13 +104,13 @@ fn extend(path: Path, folder: Path, request: Request) -> u8 {
   claim if succeeds and result <= needs_attention {
     last read_pool returned found
       and (if request.dry_run {
-        last preview returned previewed
+        last preview returned :extended(previewed)
           and (result == 0)
             == (previewed.is_full()
               and previewed.pool.name_clashes.is_empty()
               and found.rejected.is_empty())
       } else {
-        last update_calendar returned saved
+        last update_calendar returned :extended(saved)
           and (result == 0)
             == (saved.is_full()
               and saved.pool.name_clashes.is_empty()
@@ -225,21 +123,25 @@ fn extend(path: Path, folder: Path, request: Request) -> u8 {
     last read_pool returned found
       and report_rejected(found.rejected) called
       and (if request.dry_run {
-        last preview returned previewed and report_name_clashes(previewed.pool.name_clashes) called
+        last preview returned :extended(previewed)
+          and report_name_clashes(previewed.pool.name_clashes) called
       } else {
-        last update_calendar returned saved and report_name_clashes(saved.pool.name_clashes) called
+        last update_calendar returned :extended(saved)
+          and report_name_clashes(saved.pool.name_clashes) called
       })
   }
 
   pool = read_pool(folder)
   report_rejected(pool.rejected)
 
-  outcome = if request.dry_run {
-    preview(path, pool.puzzles, request)
+  change = Change.extend(pool.puzzles, request)
+  done = if request.dry_run {
+    preview(read_calendar(path), change)
   } else {
-    update_calendar(path, pool.puzzles, request)
+    update_calendar(path, change)
   }
 
+  :extended(outcome) = done else panic("this change extends the calendar")
   report_name_clashes(outcome.pool.name_clashes)
   if request.dry_run { warn(report.dry_run) }
 
@@ -271,59 +173,14 @@ fn list(path: Path) -> u8 {
   if print_report(lines) { 0 } else { report_lost }
 }
 
-// Takes turns with other runs, and minds midnight, just as `update_calendar` does.
-fn amend_calendar(path: Path, amendment: Amendment) -> Amended {
-  claim never uses files except [files.read, io.update]
-  claim io.update.calls.size <= 1
-  claim if succeeds {
-    any today: Day { result.is_right(amendment, today) }
-  }
-
-  var latest: Amended? = none
-  io.update(path, found => {
-    claim if succeeds {
-      found is some(contents)
-        and latest is some(amended)
-        and last local_today(used) returned today
-        and used == amended.before.settings
-        and calendar_file.holds(contents, amended.before)
-        and calendar_file.holds(result, amended.after)
-        and amended.is_right(amendment, today)
-    }
-
-    claim if succeeds {
-      last Clock.now returned now
-        and latest is some(amended)
-        and keeps_begun_dates(amended.before, amended.after, now)
-    }
-
-    claim if succeeds {
-      after calendar_file.encode returned _ { local_today called }
-    }
-
-    contents = found else fail NoCalendar {}
-    loop {
-      before = calendar_file.decode(contents)
-      today = local_today(before.settings)
-      amended = amendment.apply(before, today)
-      updated = calendar_file.encode(amended.after)
-      if local_today(amended.before.settings) != today { continue }
-      latest = amended
-      return updated
-    }
-  })
-
-  latest else panic("an update that succeeds has called its closure")
-}
-
 fn withdraw(path: Path, day: Day) -> u8 {
-  amended = amend_calendar(path, :withdraw(day))
-  print_changes(report.effects(amended.effects))
+  done = update_calendar(path, :amend(:withdraw(day)))
+  print_effects(done, is_dry_run: false)
 }
 
 fn place(path: Path, day: Day, file: Path, options: EditOptions) -> u8 {
-  claim never uses files except [files.read, amend_calendar]
-  claim if options.dry_run { amend_calendar never called }
+  claim never uses files except [files.read, update_calendar]
+  claim if options.dry_run { update_calendar never called }
 
   // FILE may be slow to read, so it comes before this run's turn, but after these refusals.
   found = read_calendar(path)
@@ -332,38 +189,34 @@ fn place(path: Path, day: Day, file: Path, options: EditOptions) -> u8 {
     return stop(failed, report.bad_puzzle(file, problem))
   }
 
-  amend_and_report(path, :place(day, puzzle, options.spacing()), options.dry_run, found)
+  // A dry run doesn't read the calendar again, since it may be a pipe.
+  change = Change.amend(:place(day, puzzle, options.spacing()))
+  done = if options.dry_run { preview(found, change) } else { update_calendar(path, change) }
+  print_effects(done, options.dry_run)
 }
 
 fn swap(path: Path, one: Day, another: Day, options: EditOptions) -> u8 {
-  claim never uses files except [files.read, amend_calendar]
-  claim if options.dry_run { amend_calendar never called }
+  claim never uses files except [files.read, update_calendar]
+  claim if options.dry_run { update_calendar never called }
 
-  amend_and_report(path, :swap(one, another, options.spacing()), options.dry_run)
-}
-
-// A dry run goes by the calendar that was `found`, if it has been read, since it may be a pipe.
-fn amend_and_report(
-  path: Path,
-  amendment: Amendment,
-  is_dry_run: Bool,
-  take found: Calendar? = none,
-) -> u8 {
-  amended = if is_dry_run {
-    before = found else read_calendar(path)
-    today = local_today(before.settings)
-    amendment.apply(before, today)
+  change = Change.amend(:swap(one, another, options.spacing()))
+  done = if options.dry_run {
+    preview(read_calendar(path), change)
   } else {
-    amend_calendar(path, amendment)
+    update_calendar(path, change)
   }
 
-  if is_dry_run { warn(report.dry_run) }
-  print_changes(report.effects(amended.effects))
+  print_effects(done, options.dry_run)
 }
 
-// Nothing else may say which entries went, so lines that are lost go to standard error.
-fn print_changes(lines: Str) -> u8 {
+// Prints what an amendment did, and returns the exit code.
+fn print_effects(done: Done, is_dry_run: Bool) -> u8 {
+  :amended(amended) = done else panic("only an amendment has effects")
+  if is_dry_run { warn(report.dry_run) }
+  lines = report.effects(amended.effects)
   if print_report(lines) { return 0 }
+
+  // Nothing else may say which entries went, so lines that are lost go to standard error.
   io.print_error(lines.trim_suffix("\n"))
   report_lost
 }
@@ -398,6 +251,7 @@ fn run(command: Command) -> u8 {
 }
 
 fn main() -> u8 {
+  // So a script never takes a command that failed for one that finished.
   claim run never failed or result == failed
 
   command = cli.read<Command>("puzzles") catch e { return cli.report(e) }

@@ -2,8 +2,11 @@
 // hand.
 import clock { FakeClock }
 import system { FakeDisk, FakeEnv }
+import ./amendment { Refusal }
+import ./request { Request }
 import ./samples { monday, puzzle }
 import ./scenes/setup { calendar_json, heart, moment, star }
+import ./settings { SpacingOptions }
 
 with Fs, Disk, FileInfo, FileControl = FakeDisk.new(), Env = FakeEnv.new(), Clock = FakeClock.new()
 
@@ -16,43 +19,44 @@ fn set_up_midnight(contents: Str, offset: Str = "Z") {
   Clock.now.answer_next(midnight - 1s)
 }
 
-fn place_on(date: Day, name: Str, picture: Str) -> Amendment {
-  :place(date, puzzle(name, "easy", picture), SpacingOptions {})
+const ant = puzzle("ant.txt", "easy", "ab")
+
+fn place_on(date: Day, name: Str, picture: Str) -> Change {
+  :amend(:place(date, puzzle(name, "easy", picture), SpacingOptions {}))
 }
 
 test "a date that ships while a run is planning stays empty" {
   set_up_midnight(calendar_json([]))
-  outcome =
-    update_calendar("cal", [puzzle("ant.txt", "easy", "ab")], Request { ..request.plain, days: 1 })
+  done = update_calendar("cal", :extend([ant], Request { ..request.plain, days: 1 }))
   expect calendar_file.decode(io.read("cal")).entries.keys() == [monday + 1]
-  expect outcome.span.first == monday + 1
+  expect done is :extended(outcome) and outcome.span.first == monday + 1
 }
 
 test "a date that ships while it's being amended keeps its puzzle" {
   was = calendar_json([("2027-01-04", "heart", heart)])
   set_up_midnight(was)
-  amendment = each(
-    Amendment.withdraw(monday),
+  change = each(
+    Change.amend(:withdraw(monday)),
     place_on(monday, "star.txt", star),
-    Amendment.swap(monday + 1, monday, SpacingOptions {}),
+    Change.amend(:swap(monday + 1, monday, SpacingOptions {})),
   )
-  expect amend_calendar("cal", amendment) fails Refusal.shipped(monday)
+  expect update_calendar("cal", change) fails Refusal.shipped(monday)
   expect io.read_text("cal") == was
 }
 
 test "a puzzle that ships while it's being moved isn't published twice" {
   was = calendar_json([("2027-01-04", "heart", heart)])
   set_up_midnight(was)
-  expect amend_calendar("cal", place_on(monday + 7, "heart.txt", heart)) fails Refusal.published(_)
+  expect update_calendar("cal", place_on(monday + 7, "heart.txt", heart)) fails Refusal.published(_)
   expect io.read_text("cal") == was
 }
 
 test "a date that begins for the players during a command stays as it was" {
   set_up_midnight(`{"time_zone":"Asia/Tokyo","entries":[]}`, "+09:00")
   if each(true, false) {
-    expect amend_calendar("cal", place_on(monday, "star.txt", star)) fails Refusal.shipped(monday)
+    expect update_calendar("cal", place_on(monday, "star.txt", star)) fails Refusal.shipped(monday)
   } else {
-    _ = update_calendar("cal", [puzzle("ant.txt", "easy", "ab")], request.plain)
+    _ = update_calendar("cal", :extend([ant], request.plain))
   }
 
   expect not calendar_file.decode(io.read("cal")).entries.has(monday)
