@@ -4,7 +4,7 @@ import ./calendar { Calendar, Day, Entries, Entry, Spacing, clashes, has_name, i
 import ./likeness { is_near }
 import ./puzzle { Puzzle }
 import ./settings { SpacingOptions }
-import ./standard_form { is_repeat, same_form_means_repeat, standard_form }
+import ./standard_form { form_finds_repeats, is_repeat, standard_form }
 
 // A swap's days may come in either order.
 pub type Amendment =
@@ -207,13 +207,7 @@ fn obstacle(rest: Calendar, day: Day, puzzle: Puzzle, spacing: Spacing) -> Refus
   claim (result is not none)
     == (has_name(rest.entries, puzzle.name) or is_blocked(rest.entries, day, puzzle.board, spacing))
 
-  prove every _, other in rest.entries {
-    (standard_form(puzzle.board) == standard_form(other.board))
-      == is_repeat(puzzle.board, other.board)
-  } by {
-    same_form_means_repeat(puzzle.board, other.board)
-  }
-
+  proof form_finds_repeats(puzzle.board)
   entries = rest.entries
   if entries.keys().filter(other => entries[other].name == puzzle.name).max() is some(latest) {
     return :published(entry_on(latest, entries))

@@ -4,7 +4,7 @@ import ./board { Board }
 import ./likeness { FewCells, Probe, is_near, nearness_is_mutual }
 import ./puzzle { Puzzle }
 import ./settings { Settings }
-import ./standard_form as forms { Form, is_repeat, standard_form }
+import ./standard_form as forms { Form, form_finds_repeats, is_repeat, standard_form }
 
 pub type Day = time.DayNumber
 pub type Entries = Map<Day, Puzzle>
@@ -121,13 +121,7 @@ pub fn Calendar.reinstate(edit self, board: Board) {
   claim @withdrawn == (old @withdrawn).filter(entry => not is_repeat(board, entry.puzzle.board))
   claim identical(@entries, old @entries) and @settings == old @settings
 
-  prove every entry in @withdrawn {
-    (standard_form(board) == standard_form(entry.puzzle.board))
-      == is_repeat(board, entry.puzzle.board)
-  } by {
-    forms.same_form_means_repeat(board, entry.puzzle.board)
-  }
-
+  proof form_finds_repeats(board)
   form = standard_form(board)
   @withdrawn.retain(entry => standard_form(entry.puzzle.board) != form)
   @withdrawn_forms.swap_remove(form)
@@ -136,12 +130,7 @@ pub fn Calendar.reinstate(edit self, board: Board) {
 pub fn Calendar.has_withdrawn(self, board: Board) -> Bool {
   claim result == is_withdrawn(board, @withdrawn)
 
-  prove every entry in @withdrawn {
-    (standard_form(board) == standard_form(entry.puzzle.board))
-      == is_repeat(board, entry.puzzle.board)
-  } by {
-    forms.same_form_means_repeat(board, entry.puzzle.board)
-  }
+  proof form_finds_repeats(board)
 
   // Many calendars have nothing withdrawn, and a standard form is slow to work out.
   not @withdrawn.is_empty() and @withdrawn_forms.has(standard_form(board))
@@ -155,12 +144,7 @@ pub fn Calendar.day_of(self, board: Board) -> Day? {
     every _, puzzle in @entries { not is_repeat(board, puzzle.board) }
   }
 
-  prove every _, puzzle in @entries {
-    (standard_form(board) == standard_form(puzzle.board)) == is_repeat(board, puzzle.board)
-  } by {
-    forms.same_form_means_repeat(board, puzzle.board)
-  }
-
+  proof form_finds_repeats(board)
   @days_by_form.get(standard_form(board))
 }
 

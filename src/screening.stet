@@ -2,7 +2,7 @@
 // other boards. Such a file may have been edited, or another of its name may have been placed.
 import ./calendar { Calendar, Day, Entries, has_name, is_withdrawn }
 import ./puzzle { Puzzle }
-import ./standard_form { is_repeat, same_form_means_repeat, standard_form }
+import ./standard_form { form_finds_repeats, is_repeat, standard_form }
 
 // Some entries have the file's name, and it repeats none of them.
 pub spec fn has_name_clash(file: Puzzle, entries: Entries) -> Bool {
@@ -84,12 +84,7 @@ fn latest_day_of_clash(file: Puzzle, days: [Day], entries: Entries) -> Day? {
   claim (result is not none) == has_name_clash(file, entries)
   claim if result is some(day) { is_latest(day, file.name, entries) }
 
-  prove every _, entry in entries {
-    (standard_form(file.board) == standard_form(entry.board)) == is_repeat(file.board, entry.board)
-  } by {
-    same_form_means_repeat(file.board, entry.board)
-  }
-
+  proof form_finds_repeats(file.board)
   form = standard_form(file.board)
   if days.any(day => standard_form(entries[day].board) == form) { none } else { days.max() }
 }

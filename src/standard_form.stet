@@ -79,3 +79,12 @@ pub proof fn same_form_means_repeat(a: Board, b: Board) {
     turn_is_undone(b, t)
   }
 }
+
+// So code can find all of a board's repeats by comparing standard forms.
+pub proof fn form_finds_repeats(board: Board) {
+  claim every other: Board {
+    (standard_form(board) == standard_form(other)) == is_repeat(board, other)
+  } by {
+    same_form_means_repeat(board, other)
+  }
+}
