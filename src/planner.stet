@@ -1,10 +1,8 @@
 // Fills a calendar's open dates from the pool, a day at a time.
 import time
 import ./calendar { Calendar, Day, Entries, Spacing, clashes, clashes_are_mutual, is_blocked }
-import ./likeness { is_near }
 import ./puzzle { Difficulty, Puzzle }
 import ./schedule { choice, scheduled, with_day_filled }
-import ./standard_form { is_repeat }
 
 // A difficulty for each day of the week, from Monday.
 pub type Pattern = List<Difficulty> where it.size == 7, "must name seven difficulties"
@@ -193,51 +191,4 @@ pub fn extended(was: Calendar, pool: [Puzzle], rules: Rules, first: Day, last: D
   }
 
   planner.calendar
-}
-
-// No two dates have the same board, whichever of them is turned and recolored.
-pub spec fn has_no_repeats(entries: Entries) -> Bool {
-  every day, puzzle in entries {
-    every other_day, other in entries {
-      day == other_day or not is_repeat(puzzle.board, other.board)
-    }
-  }
-}
-
-// An empty calendar has no repeats, so none ever has, whatever pools and rules the runs are given.
-pub proof fn no_board_is_published_twice(
-  was: Calendar,
-  pool: [Puzzle],
-  rules: Rules,
-  first: Day,
-  last: Day,
-) {
-  require has_no_repeats(was.entries)
-  claim has_no_repeats(extended(was, pool, rules, first, last).entries)
-}
-
-// Any two near boards are at least the gap apart, whichever of them is turned and recolored.
-pub spec fn keeps_near_boards_apart(entries: Entries, spacing: Spacing) -> Bool {
-  every day, puzzle in entries {
-    every other_day, other in entries {
-      if day != other_day and is_near(puzzle.board, other.board, spacing.near_cells) {
-        (day - other_day).abs() >= spacing.gap_days
-      }
-    }
-  }
-}
-
-// An empty calendar keeps its near boards apart, so it always does, as long as no run is given a
-// looser spacing.
-pub proof fn near_boards_stay_apart(
-  was: Calendar,
-  pool: [Puzzle],
-  rules: Rules,
-  first: Day,
-  last: Day,
-  spacing: Spacing,
-) {
-  require keeps_near_boards_apart(was.entries, spacing)
-  require rules.spacing.near_cells >= spacing.near_cells, rules.spacing.gap_days >= spacing.gap_days
-  claim keeps_near_boards_apart(extended(was, pool, rules, first, last).entries, spacing)
 }

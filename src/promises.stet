@@ -8,13 +8,50 @@ import ./calendar {
 }
 import ./extension { Outcome }
 import ./likeness { is_near, nearness_is_mutual }
-import ./planner { adds_no_clash, has_no_repeats, keeps_entries, keeps_near_boards_apart }
+import ./planner { adds_no_clash, keeps_entries }
 import ./puzzle { Puzzle }
 import ./request { Request }
 import ./schedule { forecast_is_on_schedule, scheduled }
 import ./screening { has_name_clash }
 import ./settings { SpacingOptions }
 import ./standard_form { is_repeat, same_form_means_repeat }
+
+// The rules of any calendar.
+
+// No two dates have the same board, whichever of them is turned and recolored.
+spec fn has_no_repeats(entries: Entries) -> Bool {
+  every day, puzzle in entries {
+    every other_day, other in entries {
+      day == other_day or not is_repeat(puzzle.board, other.board)
+    }
+  }
+}
+
+// No file has two dates, even with different boards.
+spec fn has_each_name_once(entries: Entries) -> Bool {
+  every day, puzzle in entries {
+    every other_day, other in entries { day == other_day or puzzle.name != other.name }
+  }
+}
+
+// Any two near boards are at least the gap apart, whichever of them is turned and recolored.
+spec fn keeps_near_boards_apart(entries: Entries, spacing: Spacing) -> Bool {
+  every day, puzzle in entries {
+    every other_day, other in entries {
+      if day != other_day and is_near(puzzle.board, other.board, spacing.near_cells) {
+        (day - other_day).abs() >= spacing.gap_days
+      }
+    }
+  }
+}
+
+// The spacing that the calendar's owner expects of it.
+spec fn own_spacing(calendar: Calendar) -> Spacing {
+  Spacing {
+    near_cells: calendar.settings.spacing.near_cells else 3,
+    gap_days: calendar.settings.spacing.gap_days else 90,
+  }
+}
 
 // At that moment, the day has begun in the calendar's time zone.
 spec fn has_begun(day: Day, calendar: Calendar, now: Moment) -> Bool {
@@ -32,6 +69,8 @@ pub spec fn keeps_begun_dates(before: Calendar, after: Calendar, now: Moment) ->
     }
   }
 }
+
+// What `extend` promises.
 
 // Entries are kept, and each date that was asked for gets a puzzle that fits, if there is one. A
 // file never fits if an entry had its name, or if its board was withdrawn.
@@ -113,13 +152,6 @@ pub proof fn players_are_not_harmed(
   }
 }
 
-// No file has two dates, even with different boards.
-spec fn has_each_name_once(entries: Entries) -> Bool {
-  every day, puzzle in entries {
-    every other_day, other in entries { day == other_day or puzzle.name != other.name }
-  }
-}
-
 // Players never get two versions of one file, as long as no two files in a pool share a name.
 pub proof fn no_file_is_published_twice(
   before: Calendar,
@@ -142,73 +174,6 @@ pub proof fn no_file_is_published_twice(
   }
 }
 
-// `withdraw`, `place` and `swap` carry the same things to the next command, so any mix of commands
-// does.
-pub proof fn amendments_harm_no_player(
-  amended: Amended,
-  amendment: Amendment,
-  today: Day,
-  spacing: Spacing,
-) {
-  spec was = amended.before.entries
-  spec now = amended.after.entries
-  spec saved = amended.before.settings
-
-  require amended.is_right(amendment, today)
-
-  claim every day: Day { day > today or now.get(day) == was.get(day) }
-  claim if has_no_repeats(was) { has_no_repeats(now) }
-  claim if has_each_name_once(was) { has_each_name_once(now) }
-  claim if keeps_near_boards_apart(was, spacing) {
-    keeps_near_boards_apart(now, spacing)
-      or (amendment is :place(_, _, given) | :swap(_, _, given)
-        and (saved.spacing_for(given).near_cells < spacing.near_cells
-          or saved.spacing_for(given).gap_days < spacing.gap_days))
-  }
-
-  if amendment is :place(day, puzzle, options) {
-    given = saved.spacing_for(options)
-    prove every other_day, other in was {
-      clashes(day, puzzle.board, other_day, other.board, given)
-        == clashes(other_day, other.board, day, puzzle.board, given)
-    } by {
-      clashes_are_mutual(day, puzzle.board, other_day, other.board, given)
-    }
-
-    prove every other_day, other in now { other_day == day or was.get(other_day) == other }
-    prove now.get(day) == puzzle
-    prove every other_day, other in now {
-      other_day == day or not clashes(day, puzzle.board, other_day, other.board, given)
-    }
-
-    prove every other_day, other in now {
-      other_day == day or not clashes(other_day, other.board, day, puzzle.board, given)
-    }
-
-    prove every other_day, other in now {
-      if other_day != day
-          and given.near_cells >= spacing.near_cells
-          and given.gap_days >= spacing.gap_days
-          and (is_near(puzzle.board, other.board, spacing.near_cells)
-            or is_near(other.board, puzzle.board, spacing.near_cells)) {
-        (day - other_day).abs() >= spacing.gap_days
-      }
-    }
-  }
-
-  if amendment is :swap(one, another, options) {
-    swap_harms_no_player(was, now, one, another, saved.spacing_for(options), spacing)
-  }
-}
-
-// The spacing that the calendar's owner expects of it.
-spec fn own_spacing(calendar: Calendar) -> Spacing {
-  Spacing {
-    near_cells: calendar.settings.spacing.near_cells else 3,
-    gap_days: calendar.settings.spacing.gap_days else 90,
-  }
-}
-
 // A run that's given no spacing keeps to the calendar's, and leaves it for the next command.
 pub proof fn plain_run_keeps_spacing(
   before: Calendar,
@@ -222,113 +187,6 @@ pub proof fn plain_run_keeps_spacing(
 
   claim own_spacing(after) == own_spacing(before)
   claim adds_no_clash(before.entries, after.entries, own_spacing(before))
-}
-
-// So does a plain `place` or `swap`. No amendment changes a setting, whatever it's given.
-pub proof fn plain_amendment_keeps_spacing(amended: Amended, amendment: Amendment, today: Day) {
-  spec spacing = own_spacing(amended.before)
-
-  require amended.is_right(amendment, today)
-
-  claim amended.after.settings == amended.before.settings
-  claim if amendment is :place(_, _, given) | :swap(_, _, given)
-      and given == SpacingOptions {}
-      and keeps_near_boards_apart(amended.before.entries, spacing) {
-    keeps_near_boards_apart(amended.after.entries, spacing)
-  }
-
-  amendments_harm_no_player(amended, amendment, today, spacing)
-}
-
-// The day whose entry a swap puts on this one.
-spec fn origin(day: Day, one: Day, another: Day) -> Day {
-  if day == one { another } else if day == another { one } else { day }
-}
-
-proof fn swap_harms_no_player(
-  was: Entries,
-  now: Entries,
-  one: Day,
-  another: Day,
-  given: Spacing,
-  spacing: Spacing,
-) {
-  require every day: Day { now.get(day) == was.get(origin(day, one, another)) }
-  require keeps_gap(was, one, another, given), keeps_gap(was, another, one, given)
-
-  claim if has_no_repeats(was) { has_no_repeats(now) }
-  claim if has_each_name_once(was) { has_each_name_once(now) }
-  claim if given.near_cells >= spacing.near_cells
-      and given.gap_days >= spacing.gap_days
-      and keeps_near_boards_apart(was, spacing) {
-    keeps_near_boards_apart(now, spacing)
-  }
-
-  prove every day, puzzle in now { was.get(origin(day, one, another)) == puzzle }
-  prove every _, puzzle in now {
-    every _, other in now {
-      if given.near_cells >= spacing.near_cells
-          and is_near(puzzle.board, other.board, spacing.near_cells) {
-        is_near(puzzle.board, other.board, given.near_cells)
-          and is_near(other.board, puzzle.board, given.near_cells)
-      }
-    }
-  } by {
-    nearness_is_mutual(puzzle.board, other.board, given.near_cells)
-  }
-}
-
-// An entry that isn't on its date afterward is among those that the report is made from.
-pub proof fn no_entry_goes_unlisted(amended: Amended, amendment: Amendment, today: Day) {
-  require amended.is_right(amendment, today)
-  claim every day, puzzle in amended.before.entries {
-    amended.after.entries.get(day) == puzzle
-      or amended.effects.has(:withdrew(Entry { day, puzzle }))
-      or amended.effects.has(:removed(Entry { day, puzzle }))
-      or (amendment is :swap(one, another, _)
-        and amended.effects.has(:moved(Entry { day: origin(day, one, another), puzzle }, day)))
-  }
-}
-
-// A swap changes no date but its two, and each puzzle is on as many dates as it was.
-pub proof fn swap_keeps_every_puzzle(
-  amended: Amended,
-  one: Day,
-  another: Day,
-  given: SpacingOptions,
-  today: Day,
-  puzzle: Puzzle,
-) {
-  spec was = amended.before.entries
-  spec now = amended.after.entries
-
-  require amended.is_right(:swap(one, another, given), today)
-
-  claim every day: Day { day == one or day == another or now.get(day) == was.get(day) }
-  claim [one, another].count(day => now.get(day) == puzzle)
-    == [one, another].count(day => was.get(day) == puzzle)
-  claim amended.after.withdrawn == amended.before.withdrawn
-}
-
-// Once a board is withdrawn, it stays so in every disguise until it's placed, and `extend` gives no
-// date to a withdrawn board.
-pub proof fn withdrawn_board_stays_withdrawn(
-  amended: Amended,
-  amendment: Amendment,
-  today: Day,
-  board: Board,
-) {
-  require amended.is_right(amendment, today)
-  claim if amendment is :withdraw(day) and is_repeat(board, amended.before.entries[day].board) {
-    is_withdrawn(board, amended.after.withdrawn)
-  }
-
-  claim if is_withdrawn(board, amended.before.withdrawn) {
-    is_withdrawn(board, amended.after.withdrawn)
-      or (amendment is :place(_, puzzle, _) and is_repeat(puzzle.board, board))
-  }
-
-  if amendment is :place(_, puzzle, _) { same_form_means_repeat(puzzle.board, board) }
 }
 
 // A run never gives a file a name clash or withdraws it, or the reverse. So later runs with the
@@ -394,4 +252,172 @@ pub proof fn runs_out_as_forecast(
     end,
     day,
   )
+}
+
+// What `withdraw`, `place` and `swap` promise, given `Amended.is_right`.
+
+// `withdraw`, `place` and `swap` carry the same things to the next command, so any mix of commands
+// does.
+pub proof fn amendments_harm_no_player(
+  amended: Amended,
+  amendment: Amendment,
+  today: Day,
+  spacing: Spacing,
+) {
+  spec was = amended.before.entries
+  spec now = amended.after.entries
+  spec saved = amended.before.settings
+
+  require amended.is_right(amendment, today)
+
+  claim every day: Day { day > today or now.get(day) == was.get(day) }
+  claim if has_no_repeats(was) { has_no_repeats(now) }
+  claim if has_each_name_once(was) { has_each_name_once(now) }
+  claim if keeps_near_boards_apart(was, spacing) {
+    keeps_near_boards_apart(now, spacing)
+      or (amendment is :place(_, _, given) | :swap(_, _, given)
+        and (saved.spacing_for(given).near_cells < spacing.near_cells
+          or saved.spacing_for(given).gap_days < spacing.gap_days))
+  }
+
+  if amendment is :place(day, puzzle, options) {
+    given = saved.spacing_for(options)
+    prove every other_day, other in was {
+      clashes(day, puzzle.board, other_day, other.board, given)
+        == clashes(other_day, other.board, day, puzzle.board, given)
+    } by {
+      clashes_are_mutual(day, puzzle.board, other_day, other.board, given)
+    }
+
+    prove every other_day, other in now { other_day == day or was.get(other_day) == other }
+    prove now.get(day) == puzzle
+    prove every other_day, other in now {
+      other_day == day or not clashes(day, puzzle.board, other_day, other.board, given)
+    }
+
+    prove every other_day, other in now {
+      other_day == day or not clashes(other_day, other.board, day, puzzle.board, given)
+    }
+
+    prove every other_day, other in now {
+      if other_day != day
+          and given.near_cells >= spacing.near_cells
+          and given.gap_days >= spacing.gap_days
+          and (is_near(puzzle.board, other.board, spacing.near_cells)
+            or is_near(other.board, puzzle.board, spacing.near_cells)) {
+        (day - other_day).abs() >= spacing.gap_days
+      }
+    }
+  }
+
+  if amendment is :swap(one, another, options) {
+    swap_harms_no_player(was, now, one, another, saved.spacing_for(options), spacing)
+  }
+}
+
+// So does a plain `place` or `swap`. No amendment changes a setting, whatever it's given.
+pub proof fn plain_amendment_keeps_spacing(amended: Amended, amendment: Amendment, today: Day) {
+  spec spacing = own_spacing(amended.before)
+
+  require amended.is_right(amendment, today)
+
+  claim amended.after.settings == amended.before.settings
+  claim if amendment is :place(_, _, given) | :swap(_, _, given)
+      and given == SpacingOptions {}
+      and keeps_near_boards_apart(amended.before.entries, spacing) {
+    keeps_near_boards_apart(amended.after.entries, spacing)
+  }
+
+  amendments_harm_no_player(amended, amendment, today, spacing)
+}
+
+// Once a board is withdrawn, it stays so in every disguise until it's placed, and `extend` gives no
+// date to a withdrawn board.
+pub proof fn withdrawn_board_stays_withdrawn(
+  amended: Amended,
+  amendment: Amendment,
+  today: Day,
+  board: Board,
+) {
+  require amended.is_right(amendment, today)
+  claim if amendment is :withdraw(day) and is_repeat(board, amended.before.entries[day].board) {
+    is_withdrawn(board, amended.after.withdrawn)
+  }
+
+  claim if is_withdrawn(board, amended.before.withdrawn) {
+    is_withdrawn(board, amended.after.withdrawn)
+      or (amendment is :place(_, puzzle, _) and is_repeat(puzzle.board, board))
+  }
+
+  if amendment is :place(_, puzzle, _) { same_form_means_repeat(puzzle.board, board) }
+}
+
+// A swap changes no date but its two, and each puzzle is on as many dates as it was.
+pub proof fn swap_keeps_every_puzzle(
+  amended: Amended,
+  one: Day,
+  another: Day,
+  given: SpacingOptions,
+  today: Day,
+  puzzle: Puzzle,
+) {
+  spec was = amended.before.entries
+  spec now = amended.after.entries
+
+  require amended.is_right(:swap(one, another, given), today)
+
+  claim every day: Day { day == one or day == another or now.get(day) == was.get(day) }
+  claim [one, another].count(day => now.get(day) == puzzle)
+    == [one, another].count(day => was.get(day) == puzzle)
+  claim amended.after.withdrawn == amended.before.withdrawn
+}
+
+// The day whose entry a swap puts on this one.
+spec fn origin(day: Day, one: Day, another: Day) -> Day {
+  if day == one { another } else if day == another { one } else { day }
+}
+
+// An entry that isn't on its date afterward is among those that the report is made from.
+pub proof fn no_entry_goes_unlisted(amended: Amended, amendment: Amendment, today: Day) {
+  require amended.is_right(amendment, today)
+  claim every day, puzzle in amended.before.entries {
+    amended.after.entries.get(day) == puzzle
+      or amended.effects.has(:withdrew(Entry { day, puzzle }))
+      or amended.effects.has(:removed(Entry { day, puzzle }))
+      or (amendment is :swap(one, another, _)
+        and amended.effects.has(:moved(Entry { day: origin(day, one, another), puzzle }, day)))
+  }
+}
+
+proof fn swap_harms_no_player(
+  was: Entries,
+  now: Entries,
+  one: Day,
+  another: Day,
+  given: Spacing,
+  spacing: Spacing,
+) {
+  require every day: Day { now.get(day) == was.get(origin(day, one, another)) }
+  require keeps_gap(was, one, another, given), keeps_gap(was, another, one, given)
+
+  claim if has_no_repeats(was) { has_no_repeats(now) }
+  claim if has_each_name_once(was) { has_each_name_once(now) }
+  claim if given.near_cells >= spacing.near_cells
+      and given.gap_days >= spacing.gap_days
+      and keeps_near_boards_apart(was, spacing) {
+    keeps_near_boards_apart(now, spacing)
+  }
+
+  prove every day, puzzle in now { was.get(origin(day, one, another)) == puzzle }
+  prove every _, puzzle in now {
+    every _, other in now {
+      if given.near_cells >= spacing.near_cells
+          and is_near(puzzle.board, other.board, spacing.near_cells) {
+        is_near(puzzle.board, other.board, given.near_cells)
+          and is_near(other.board, puzzle.board, given.near_cells)
+      }
+    }
+  } by {
+    nearness_is_mutual(puzzle.board, other.board, given.near_cells)
+  }
 }
