@@ -1,4 +1,6 @@
 // What a command promises of the calendar that it saves, in terms of what it was asked to do.
+part proofs/promises
+
 import tzdata
 import ./amendment { Amended, Amendment, keeps_gap }
 import ./board { Board }
@@ -169,9 +171,7 @@ pub proof fn no_file_is_published_twice(
   claim has_each_name_once(now)
 
   // One run can't give a file two dates, since its board repeats itself.
-  prove every puzzle in puzzles { is_repeat(puzzle.board, puzzle.board) } by {
-    same_form_means_repeat(puzzle.board, puzzle.board)
-  }
+  boards_repeat_themselves(puzzles)
 }
 
 // A run that's given no spacing keeps to the calendar's, and leaves it for the next command.
@@ -208,9 +208,7 @@ pub proof fn later_runs_have_same_candidates(
     == puzzles.filter(file => not has_name_clash(file, was))
   claim after.withdrawn == before.withdrawn
 
-  prove every file in puzzles { has_name_clash(file, now) == has_name_clash(file, was) } by {
-    same_form_means_repeat(file.board, file.board)
-  }
+  run_keeps_name_clashes(before, after, puzzles, request, today)
 }
 
 // `later` is the calendar once this run and further ones, with the same pool and options, have
@@ -226,10 +224,13 @@ pub proof fn runs_out_as_forecast(
   day: Day,
 ) {
   spec was = SpecMap.of(outcome.before.entries)
+  spec now = SpecMap.of(outcome.after.entries)
+  spec pool = outcome.pool.candidates
+  spec rules = outcome.rules
   spec first = outcome.span.first
 
   require is_on_schedule(outcome, puzzles, request, today)
-  require SpecMap.of(later) == scheduled(was, outcome.pool.candidates, outcome.rules, first, end)
+  require SpecMap.of(later) == scheduled(was, pool, rules, first, end)
   require first <= day < end
 
   claim every supply in outcome.supplies() {
@@ -242,22 +243,13 @@ pub proof fn runs_out_as_forecast(
     }
   }
 
-  forecast_is_on_schedule(
-    was,
-    SpecMap.of(outcome.after.entries),
-    outcome.pool.candidates,
-    outcome.rules,
-    first,
-    outcome.span.last + 1,
-    end,
-    day,
-  )
+  forecast_is_on_schedule(was, now, pool, rules, first, outcome.span.last + 1, end, day)
 }
 
 // What `withdraw`, `place` and `swap` promise, given `Amended.is_right`.
 
-// `withdraw`, `place` and `swap` carry the same things to the next command, so any mix of commands
-// does.
+// Like a run, an amendment leaves shipped dates alone and keeps the rules of a calendar, so any mix
+// of commands does.
 pub proof fn amendments_harm_no_player(
   amended: Amended,
   amendment: Amendment,
@@ -281,33 +273,7 @@ pub proof fn amendments_harm_no_player(
   }
 
   if amendment is :place(day, puzzle, options) {
-    given = saved.spacing_for(options)
-    prove every other_day, other in was {
-      clashes(day, puzzle.board, other_day, other.board, given)
-        == clashes(other_day, other.board, day, puzzle.board, given)
-    } by {
-      clashes_are_mutual(day, puzzle.board, other_day, other.board, given)
-    }
-
-    prove every other_day, other in now { other_day == day or was.get(other_day) == other }
-    prove now.get(day) == puzzle
-    prove every other_day, other in now {
-      other_day == day or not clashes(day, puzzle.board, other_day, other.board, given)
-    }
-
-    prove every other_day, other in now {
-      other_day == day or not clashes(other_day, other.board, day, puzzle.board, given)
-    }
-
-    prove every other_day, other in now {
-      if other_day != day
-          and given.near_cells >= spacing.near_cells
-          and given.gap_days >= spacing.gap_days
-          and (is_near(puzzle.board, other.board, spacing.near_cells)
-            or is_near(other.board, puzzle.board, spacing.near_cells)) {
-        (day - other_day).abs() >= spacing.gap_days
-      }
-    }
+    place_harms_no_player(was, now, day, puzzle, saved.spacing_for(options), spacing)
   }
 
   if amendment is :swap(one, another, options) {
@@ -315,7 +281,8 @@ pub proof fn amendments_harm_no_player(
   }
 }
 
-// So does a plain `place` or `swap`. No amendment changes a setting, whatever it's given.
+// A `place` or `swap` that's given no spacing keeps to the calendar's. No amendment changes a
+// setting, whatever it's given.
 pub proof fn plain_amendment_keeps_spacing(amended: Amended, amendment: Amendment, today: Day) {
   spec spacing = own_spacing(amended.before)
 
@@ -386,38 +353,5 @@ pub proof fn no_entry_goes_unlisted(amended: Amended, amendment: Amendment, toda
       or amended.effects.has(:removed(Entry { day, puzzle }))
       or (amendment is :swap(one, another, _)
         and amended.effects.has(:moved(Entry { day: origin(day, one, another), puzzle }, day)))
-  }
-}
-
-proof fn swap_harms_no_player(
-  was: Entries,
-  now: Entries,
-  one: Day,
-  another: Day,
-  given: Spacing,
-  spacing: Spacing,
-) {
-  require every day: Day { now.get(day) == was.get(origin(day, one, another)) }
-  require keeps_gap(was, one, another, given), keeps_gap(was, another, one, given)
-
-  claim if has_no_repeats(was) { has_no_repeats(now) }
-  claim if has_each_name_once(was) { has_each_name_once(now) }
-  claim if given.near_cells >= spacing.near_cells
-      and given.gap_days >= spacing.gap_days
-      and keeps_near_boards_apart(was, spacing) {
-    keeps_near_boards_apart(now, spacing)
-  }
-
-  prove every day, puzzle in now { was.get(origin(day, one, another)) == puzzle }
-  prove every _, puzzle in now {
-    every _, other in now {
-      if given.near_cells >= spacing.near_cells
-          and is_near(puzzle.board, other.board, spacing.near_cells) {
-        is_near(puzzle.board, other.board, given.near_cells)
-          and is_near(other.board, puzzle.board, given.near_cells)
-      }
-    }
-  } by {
-    nearness_is_mutual(puzzle.board, other.board, given.near_cells)
   }
 }
