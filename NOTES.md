@@ -61,6 +61,7 @@ None.
 - Open dates before `--from` aren't filled, reported or forecast.
 - Entries that are already in the calendar aren't judged again. A new spacing or pattern doesn't affect
   them, and there's no warning of repeats or near boards among them, even on dates still to come.
+- A board that's in the pool under two difficulties counts as unused in both, though only one will get it.
 - Files that repeat each other are reported, and whichever gets a date first is used, even if their
   difficulties differ. A file isn't reported as a repeat of an entry that has its own name. Repeats, and
   difficulties that aren't in the pattern, don't change the exit code.
