@@ -47,6 +47,7 @@ None.
 - A missing or damaged calendar is reported before any refusal of a date, a FILE, a zone or a pattern.
   `extend` then checks the zone before the pattern. The editing commands check for a shipped date next,
   and `place` reads FILE only after that.
+- If midnight passes while a command waits or plans, it goes by the new date.
 - A time zone's name is compared exactly, so `asia/tokyo` is unknown, and `Japan` differs from
   `Asia/Tokyo`. A rule such as `JST-9` isn't a name.
 - A spacing option is saved even if it equals the default. It can be replaced, but not removed.

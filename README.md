@@ -162,7 +162,7 @@ Stet's compiler proves these rules for every calendar, pool and choice of option
   spacing or time zone, and it never replaces a zone. `list` and dry runs write nothing.
 - The counts of unused and held-back boards are exact. Each difficulty runs out on the date given, if
   the pool and the options stay the same, nobody edits the calendar, and later runs leave no date out.
-- When `extend` finishes, it exits with 0 just if every date is filled and no file was skipped.
+- `extend` exits with 0 only if every date that it covers has a puzzle, and no file was skipped.
 - A saved calendar reads back the same.
 
 The proofs say what a command saves, given the options and puzzles that it has read. They rely on Stet's
@@ -176,6 +176,9 @@ calendar keeps any repeats or near boards that it already has. These things are 
   right order, with the right exit codes.
 - A crash, a power cut or a failing disk leaves the old calendar or the new one, two commands at once
   take turns, and `init` never replaces a file.
+
+A few safety checks, such as those on indexes, aren't proved. They run with the program, and stop it if
+they fail.
 
 ## Working on it
 `stet prove --thorough` checks the proofs, and `stet test --thorough --scripts` runs the tests. NOTES.md
